@@ -2,6 +2,7 @@
 // when a better one proves false.
 import sorted
 import ./ranking { Entry }
+import ./verdicts { Verdicts }
 
 pub type Prizes = Int where it >= 1
 
@@ -12,12 +13,16 @@ fn sort_key(entry: Entry) -> SortKey {
   (-1 - entry.run.score, entry.number)  // Unlike plain negation, this can't overflow.
 }
 
-pub type Board { pub readonly prizes: Prizes, by_rank: sorted.SortedMap<SortKey, Entry> }
+pub type Board {
+  pub readonly prizes: Prizes,
+  pub readonly is_closed: Bool = false,
+  by_rank: sorted.SortedMap<SortKey, Entry>,
+}
   claim @by_rank.is_valid()
   claim every row in @by_rank.entries() { row.key == sort_key(row.value) }
 
 pub fn Board.new(prizes: Prizes) -> Board {
-  claim result.prizes == prizes and result.entries().is_empty()
+  claim result.prizes == prizes and not result.is_closed and result.entries().is_empty()
 
   Board { prizes, by_rank: sorted.SortedMap.new() }
 }
@@ -25,8 +30,9 @@ pub fn Board.new(prizes: Prizes) -> Board {
 pub spec fn Board.entries(self) -> [Entry] { @by_rank.entries().map(row => row.value) }
 
 pub fn Board.enter(edit self, entry: Entry) {
+  proved require not @is_closed
   proved require every other in @entries() { other.number != entry.number }
-  claim @prizes == old @prizes
+  claim @prizes == old @prizes and not @is_closed
   claim @entries().has(entry)
   claim every other in (old self).entries() { @entries().has(other) }
   claim every other in @entries() { other == entry or (old self).entries().has(other) }
@@ -34,8 +40,53 @@ pub fn Board.enter(edit self, entry: Entry) {
   _ = @by_rank.put(sort_key(entry), entry)
 }
 
+pub fn Board.close(edit self) {
+  claim @is_closed and @prizes == old @prizes and @entries() == (old self).entries()
+
+  @is_closed = true
+}
+
+// A closed board takes no more runs. It's final once its winners are known.
+pub type Stage = open | closed | final
+
+pub data Place { entry: Entry, is_verified: Bool }
+pub data Standings { stage: Stage, places: List<Place> }
+
+pub spec fn Standings.entries(self) -> [Entry] { @places.map(place => place.entry) }
+
+pub fn Board.standings(self, verdicts: Verdicts) -> Standings {
+  claim ranking.is_ranking(result.entries(), @prizes, @entries(), verdicts.refuted)
+  claim every place in result.places {
+    place.is_verified == verdicts.verified.has(place.entry.run.id)
+  }
+
+  claim (result.stage == :open) == not @is_closed
+  claim (result.stage == :final)
+    == (@is_closed and every place in result.places { place.is_verified })
+
+  // Whatever checking every other run would find, the winners would be these.
+  claim every false_runs: Set<Text> {
+    if result.stage == :final and verdicts.allow(false_runs) {
+      ranking.is_ranking(result.entries(), @prizes, @entries(), false_runs)
+    }
+  }
+
+  leaders = @leaders(verdicts.refuted)
+  places = leaders.map(entry => Place { entry, is_verified: verdicts.verified.has(entry.run.id) })
+  prove places.map(place => place.entry) == leaders
+  stage: Stage = if not @is_closed {
+    :open
+  } else if places.all(place => place.is_verified) {
+    :final
+  } else {
+    :closed
+  }
+
+  Standings { stage, places }
+}
+
 // Returns the entries that win if every run is genuine, apart from the `refuted` ones.
-pub fn Board.leaders(self, refuted: Set<Text>) -> List<Entry> {
+fn Board.leaders(self, refuted: Set<Text>) -> List<Entry> {
   claim ranking.is_ranking(result, @prizes, @entries(), refuted)
 
   spec entries = @entries()

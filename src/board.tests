@@ -1,3 +1,4 @@
+import sim
 import ./ranking { Run }
 
 // Each run is a player and a score. Its id is "r" and its position in the list.
@@ -35,4 +36,63 @@ test "a false run gives way to its player's next one, or to another player" {
 test "scores at the ends of the range keep their order" {
   board = board_of(3, [("Lan", Int.min_value()), ("Minh", Int.max_value()), ("An", 0)])
   expect leaders_without(board, []) == "r1 r2 r0"
+}
+
+test "a board is final once it's closed and its leaders are verified" {
+  var board = board_of(2, [("Lan", 9), ("Minh", 8), ("An", 7), ("Hoa", 6)])
+  var verdicts = Verdicts.new()
+  verdicts.record("r0", :valid)
+  expect board.standings(verdicts).stage == :open
+
+  board.close()
+  verdicts.record("r1", :invalid)
+  expect board.standings(verdicts).stage == :closed
+
+  verdicts.record("r2", :valid)
+  expect board.standings(verdicts).stage == :final  // Hoa's run was never checked.
+}
+
+test "an open board isn't final, and a closed one without runs is" {
+  var board = board_of(1, [])
+  expect board.standings(Verdicts.new()).stage == :open
+  board.close()
+  expect board.standings(Verdicts.new()) == Standings { stage: :final, places: [] }
+}
+
+// The ranges are narrow so that players repeat and scores tie.
+type Few = Int where 1 <= it <= 4
+data Attempt { player: Few, score: Few, is_genuine: Bool }
+
+// The spec's winners: check every run, and keep each player's first in order of score.
+fn winners_if_all_were_checked(prizes: Int, attempts: [Attempt]) -> List<Int> {
+  var winners = List<Int>()
+  for score in reverse 1..5 {
+    for number, attempt in attempts {
+      has_won = winners.any(winner => attempts[winner].player == attempt.player)
+      if attempt.score == score and attempt.is_genuine and not has_won { winners.push(number) }
+    }
+  }
+
+  winners.truncate(prizes)
+  winners
+}
+
+test "checking only the leaders, in any order, finds the true winners" (
+  prizes: Few,
+  attempts: List<Attempt>,
+) {
+  names: [Str] = ["Lan", "Minh", "An", "Hoa"]
+  var board =
+    board_of(prizes, attempts.map(attempt => (names[attempt.player - 1], Int(attempt.score))))
+  var verdicts = Verdicts.new()
+  board.close()
+  while board.standings(verdicts).stage is not :final {
+    unchecked = board.standings(verdicts).places.filter(place => not place.is_verified)
+    entry = unchecked[Sim.below(unchecked.size)].entry
+    verdicts.record(entry.run.id, if attempts[entry.number].is_genuine { :valid } else { :invalid })
+  }
+
+  winners = board.standings(verdicts).places.map(place => place.entry.number)
+  expect winners == winners_if_all_were_checked(prizes, attempts)
+  expect verdicts.verified.size == winners.size  // No other genuine run took up a check.
 }

@@ -50,3 +50,98 @@ pub spec fn is_ranking(
         or is_outranked(entry, prizes, places)
     }
 }
+
+// The rules leave no choice of winners, or of their order.
+pub proof fn ranking_is_unique(
+  first: [Entry],
+  second: [Entry],
+  prizes: Int,
+  entries: [Entry],
+  excluded: Set<Text>,
+) {
+  require is_ranking(first, prizes, entries, excluded),
+    is_ranking(second, prizes, entries, excluded)
+  claim first == second
+
+  rankings_agree_up_to(min(first.size, second.size), first, second, prizes, entries, excluded)
+  if first.size < second.size {
+    next_place_is_matched(first.size, second, first, prizes, entries, excluded)
+  }
+
+  if second.size < first.size {
+    next_place_is_matched(second.size, first, second, prizes, entries, excluded)
+  }
+}
+
+proof fn rankings_agree_up_to(
+  count: Int,
+  first: [Entry],
+  second: [Entry],
+  prizes: Int,
+  entries: [Entry],
+  excluded: Set<Text>,
+) {
+  require is_ranking(first, prizes, entries, excluded),
+    is_ranking(second, prizes, entries, excluded)
+  require 0 <= count <= min(first.size, second.size)
+  claim every at in 0..count { first[at] == second[at] }
+
+  if count > 0 {
+    rankings_agree_up_to(count - 1, first, second, prizes, entries, excluded)
+    next_place_is_matched(count - 1, first, second, prizes, entries, excluded)
+    next_place_is_matched(count - 1, second, first, prizes, entries, excluded)
+  }
+}
+
+// Where two rankings agree above a place, the second fills it at least as well as the first.
+proof fn next_place_is_matched(
+  at: Int,
+  first: [Entry],
+  second: [Entry],
+  prizes: Int,
+  entries: [Entry],
+  excluded: Set<Text>,
+) {
+  require is_ranking(first, prizes, entries, excluded),
+    is_ranking(second, prizes, entries, excluded)
+  require 0 <= at < first.size, at <= second.size
+  require every above in 0..at { first[above] == second[above] }
+  claim at < second.size and (second[at] == first[at] or beats(second[at], first[at]))
+
+  prove entries.has(first[at])
+  prove is_represented(first[at], second) or is_outranked(first[at], prizes, second)
+}
+
+// A run in a prize position wins if it's genuine, whichever other runs prove false. So a closed
+// board can't be final without checking it, and that check is never wasted.
+pub proof fn genuine_leader_wins(
+  at: Int,
+  leaders: [Entry],
+  winners: [Entry],
+  prizes: Int,
+  entries: [Entry],
+  refuted: Set<Text>,
+  false_runs: Set<Text>,
+) {
+  require is_ranking(leaders, prizes, entries, refuted),
+    is_ranking(winners, prizes, entries, false_runs)
+  require every run in refuted { false_runs.has(run) }
+  require 0 <= at < leaders.size, not false_runs.has(leaders[at].run.id)
+  claim winners.has(leaders[at])
+
+  leader = leaders[at]
+  prove entries.has(leader)
+  prove every winner in winners {
+    is_represented(winner, leaders) or is_outranked(winner, prizes, leaders)
+  }
+
+  if is_outranked(leader, prizes, winners) {
+    // Each winner's player would lead above this one, and there are too few places for that.
+    prove every winner in winners { 0 <= place_of(winner.run.player, leaders) < at }
+    pigeonhole_in_range(winners, winner => place_of(winner.run.player, leaders), 0, at)
+  }
+}
+
+spec fn place_of(player: Text, places: [Entry]) -> Int {
+  places.find_where(place => place.run.player == player) else -1
+}

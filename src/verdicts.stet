@@ -1,0 +1,50 @@
+// What the checkers have found so far, by run id. A verdict holds for every board that has the run.
+
+pub type Verdict = valid | invalid
+
+pub type Verdicts {
+  pub readonly verified: Set<Text> = Set(),
+  pub readonly refuted: Set<Text> = Set(),
+}
+  claim every run in @verified { not @refuted.has(run) }
+
+pub fn Verdicts.new() -> Verdicts {
+  claim result.verified.is_empty() and result.refuted.is_empty()
+
+  Verdicts {}
+}
+
+pub fn Verdicts.has(self, run: Str) -> Bool { @verified.has(run) or @refuted.has(run) }
+
+// The first verdict on a run stands for good, since a prize may rest on it.
+pub fn Verdicts.record(edit self, run: Text, verdict: Verdict) {
+  spec is_first = not (old @verified).has(run) and not (old @refuted).has(run)
+  claim every id: Text {
+    @verified.has(id) == ((old @verified).has(id) or (is_first and id == run and verdict == :valid))
+  }
+
+  claim every id: Text {
+    @refuted.has(id) == ((old @refuted).has(id) or (is_first and id == run and verdict == :invalid))
+  }
+
+  if @has(run) { return }
+  match verdict {
+    :valid => @verified.add(run)
+    :invalid => @refuted.add(run)
+  }
+}
+
+// Checking all the other runs could still show that `false_runs` are exactly the false ones.
+pub spec fn Verdicts.allow(self, false_runs: Set<Text>) -> Bool {
+  (every run in @refuted { false_runs.has(run) })
+    and every run in @verified { not false_runs.has(run) }
+}
+
+test "a second verdict on a run changes nothing" {
+  var verdicts = Verdicts.new()
+  verdicts.record("a", :valid)
+  verdicts.record("b", :invalid)
+  verdicts.record("a", :invalid)
+  verdicts.record("b", :valid)
+  expect verdicts.verified.keys() == ["a"] and verdicts.refuted.keys() == ["b"]
+}

@@ -29,6 +29,8 @@ pub fn Board.new(prizes: Prizes) -> Board {
 
 pub spec fn Board.entries(self) -> [Entry] { @by_rank.entries().map(row => row.value) }
 
+pub fn Board.has(self, entry: Entry) -> Bool { @by_rank.has(sort_key(entry)) }
+
 pub fn Board.enter(edit self, entry: Entry) {
   proved require not @is_closed
   proved require every other in @entries() { other.number != entry.number }

@@ -34,6 +34,11 @@ pub fn Verdicts.record(edit self, run: Text, verdict: Verdict) {
   }
 }
 
+pub spec fn Verdicts.include(self, earlier: Verdicts) -> Bool {
+  (every run in earlier.verified { @verified.has(run) })
+    and every run in earlier.refuted { @refuted.has(run) }
+}
+
 // Checking all the other runs could still show that `false_runs` are exactly the false ones.
 pub spec fn Verdicts.allow(self, false_runs: Set<Text>) -> Bool {
   (every run in @refuted { false_runs.has(run) })

@@ -1,0 +1,207 @@
+// All the boards, runs and verdicts. They only change through `apply`, so the same changes in the
+// same order always rebuild the same contest.
+import ./board { Board, Prizes, Standings }
+import ./ranking { Entry, Run }
+import ./verdicts { Verdict, Verdicts }
+
+pub data Submission { run: Run, boards: List<Text> }
+
+pub type Change =
+  | open(board: Text, prizes: Prizes)
+  | submit(Submission)
+  | close(board: Text)
+  | judge(run: Text, verdict: Verdict)
+
+// A change that was made before is a repeat. It's harmless, so a sender can retry after a crash.
+pub type Effect = changed | repeat
+
+pub type Refusal = unknown_board(Text) | other_prizes(Prizes) | id_taken | no_open_board
+
+Refusal is Shown {
+  fn text(self) -> Text {
+    match self {
+      :unknown_board(name) => "there's no board named {name}"
+      :other_prizes(prizes) =>
+        "the board already exists, with {prizes.with_noun("prize", "prizes")}"
+      :id_taken => "a different submission has this run's id"
+      :no_open_board => "the run names no board that's still open"
+    }
+  }
+}
+
+// `boards` are the ones that the submission named, including any that had already closed.
+data Accepted { entry: Entry, boards: List<Text> }
+
+pub type Contest {
+  pub readonly boards: Map<Text, Board> = Map(),
+  pub readonly verdicts: Verdicts = Verdicts.new(),
+  runs: Map<Text, Accepted> = Map(),
+}
+  // The next run's number is later than all the others, so it loses any tie.
+  claim every _, each in @boards {
+    every entry in each.entries() { entry.number < @runs.size }
+  }
+
+pub fn Contest.new() -> Contest { Contest {} }
+
+pub fn Contest.apply(edit self, change: Change) -> Effect {
+  claim if fails { identical(self, old self) }
+  claim if succeeds and result == :repeat { identical(self, old self) }
+  claim every run in @verdicts.verified {
+    (old @verdicts).verified.has(run) or change == :judge(run, :valid)
+  }
+
+  claim every run in @verdicts.refuted {
+    (old @verdicts).refuted.has(run) or change == :judge(run, :invalid)
+  }
+
+  claim @verdicts.include(old @verdicts)
+  claim every name, was in old @boards { @boards.get(name) is some(now) and keeps(was, now) }
+
+  match change {
+    :open(name, prizes) => @open(name, prizes)
+    :submit(submission) => @submit(submission)
+    :close(name) => @close(name)
+    :judge(run, verdict) => @judge(run, verdict)
+  }
+}
+
+// A board keeps its prizes and its runs, and once it's closed it stays so, and gains no run.
+pub spec fn keeps(was: Board, now: Board) -> Bool {
+  now.prizes == was.prizes
+    and (every entry in was.entries() { now.entries().has(entry) })
+    and if was.is_closed { now.is_closed and now.entries() == was.entries() }
+}
+
+// The board has this entry as well as the ones that it had, and is otherwise the same.
+spec fn gains(was: Board, now: Board, entry: Entry) -> Bool {
+  keeps(was, now)
+    and not now.is_closed
+    and now.entries().has(entry)
+    and every other in now.entries() { other == entry or was.entries().has(other) }
+}
+
+fn Contest.open(edit self, name: Text, prizes: Prizes) -> Effect {
+  if @boards.get(name) is some(existing) {
+    if existing.prizes != prizes { fail Refusal.other_prizes(existing.prizes) }
+    return :repeat
+  }
+
+  @boards[name] = Board.new(prizes)
+  :changed
+}
+
+fn Contest.submit(edit self, submission: Submission) -> Effect {
+  // The run counts on those of its boards that are still open, and on no others.
+  claim if succeeds and result == :changed {
+    every name, was in old @boards {
+      @boards.get(name) is some(now)
+        and if submission.boards.has(name) and not was.is_closed {
+          gains(was, now, Entry { number: (old @runs).size, run: Frozen.of(submission.run) })
+        } else {
+          identical(now, was)
+        }
+    }
+  }
+
+  Submission { run, boards: names } = submission
+  if @runs.get(run.id) is some(earlier) {
+    if earlier.entry.run.value != run or earlier.boards != names { fail Refusal.id_taken }
+    return :repeat
+  }
+
+  for name in names {
+    if not @boards.has(name) { fail Refusal.unknown_board(name) }
+  }
+
+  if names.all(name => @boards[name].is_closed) { fail Refusal.no_open_board }
+
+  entry = Entry { number: @runs.size, run: Frozen.of(run) }
+  enter_on_open_boards(edit @boards, names, entry)
+  @runs[run.id] = Accepted { entry, boards: names }
+  :changed
+}
+
+fn enter_on_open_boards(edit boards: Map<Text, Board>, names: [Text], entry: Entry) {
+  proved require every _, each in boards {
+    every other in each.entries() { other.number < entry.number }
+  }
+
+  claim every name, _ in boards { (old boards).has(name) }
+  claim every name, was in old boards {
+    boards.get(name) is some(now)
+      and if names.has(name) and not was.is_closed {
+        gains(was, now, entry)
+      } else {
+        identical(now, was)
+      }
+  }
+
+  for at, name in names {
+    invariant every key, _ in boards { (old boards).has(key) }
+    invariant every key, was in old boards {
+      boards.get(key) is some(now)
+        and if names[..at].has(key) and not was.is_closed {
+          gains(was, now, entry)
+        } else {
+          identical(now, was)
+        }
+    }
+
+    if names[..at].has(name) { continue }
+    edit named = boards[name]
+    if not named.is_closed { named.enter(entry) }
+  }
+}
+
+fn Contest.close(edit self, name: Text) -> Effect {
+  edit named = @boards.get(name) else fail Refusal.unknown_board(name)
+  if named.is_closed { return :repeat }
+  named.close()
+  :changed
+}
+
+fn Contest.judge(edit self, run: Text, verdict: Verdict) -> Effect {
+  if @verdicts.has(run) { return :repeat }
+  @verdicts.record(run, verdict)
+  :changed
+}
+
+pub fn Contest.standings(self, name: Str) -> Standings { @boards[name].standings(@verdicts) }
+
+// Returns the boards that an accepted run named and doesn't count on, since they had closed.
+pub fn Contest.boards_missed_by(self, run: Str) -> List<Text> {
+  accepted = @runs[run]
+  accepted.boards.filter(name => not @boards[name].has(accepted.entry))
+}
+
+// Returns the boards whose standings may be different after this change has been applied.
+pub fn Contest.boards_affected_by(self, change: Change) -> List<Text> {
+  match change {
+    :open(name, _) | :close(name) => [name]
+    :submit(submission) => submission.boards
+    :judge(run, _) => @runs[run].boards
+  }
+}
+
+// Together with the claims of `apply`, this says that no change alters a final board's winners.
+pub proof fn final_standings_stay(was: Board, earlier: Verdicts, now: Board, later: Verdicts) {
+  require keeps(was, now), later.include(earlier)
+  claim if was.standings(earlier).stage == :final {
+    now.standings(later).stage == :final
+      and now.standings(later).entries() == was.standings(earlier).entries()
+  }
+
+  before = was.standings(earlier)
+  after = now.standings(later)
+  if before.stage == :final {
+    prove earlier.allow(later.refuted)
+    ranking.ranking_is_unique(
+      before.entries(),
+      after.entries(),
+      was.prizes,
+      was.entries(),
+      later.refuted,
+    )
+  }
+}

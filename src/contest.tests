@@ -1,0 +1,69 @@
+fn submission(id: Str, player: Str, score: Int, boards: [Text]) -> Change {
+  :submit(Submission { run: Run { id, player, score, replay: "" }, boards })
+}
+
+fn daily_and_weekly() -> Contest {
+  var contest = Contest.new()
+  _ = contest.apply(:open("daily", 1))
+  _ = contest.apply(:open("weekly", 2))
+  contest
+}
+
+fn Contest.leaders_of(self, name: Str) -> Text {
+  @standings(name).places.map(place => place.entry.run.id).join(" ")
+}
+
+test "one verdict counts on every board that has the run" {
+  var contest = daily_and_weekly()
+  _ = contest.apply(submission("a", "Lan", 9, ["daily", "weekly"]))
+  _ = contest.apply(submission("b", "Lan", 7, ["daily", "weekly"]))
+  _ = contest.apply(submission("c", "Minh", 8, ["weekly"]))
+  expect contest.leaders_of("daily") == "a" and contest.leaders_of("weekly") == "a c"
+
+  _ = contest.apply(:judge("a", :invalid))
+  expect contest.leaders_of("daily") == "b" and contest.leaders_of("weekly") == "c b"
+  expect contest.boards_affected_by(:judge("a", :invalid)) == ["daily", "weekly"]
+}
+
+test "a run that's late for one board still counts on the others" {
+  var contest = daily_and_weekly()
+  _ = contest.apply(submission("early", "Minh", 1, ["daily", "weekly"]))
+  _ = contest.apply(:close("daily"))
+  _ = contest.apply(submission("late", "Lan", 9, ["daily", "weekly"]))
+  expect contest.leaders_of("daily") == "early" and contest.leaders_of("weekly") == "late early"
+  expect contest.boards_missed_by("late") == ["daily"] and contest.boards_missed_by("early") == []
+  expect contest.apply(submission("later", "An", 9, ["daily"])) fails :no_open_board
+}
+
+test "a change that's sent again is a repeat, and keeps its place in a tie" {
+  var contest = daily_and_weekly()
+  first = submission("a", "Lan", 5, ["daily"])
+  changes: List<Change> = [
+    first,
+    submission("b", "Minh", 5, ["daily"]),
+    :close("daily"),
+    :judge("a", :valid),
+  ]
+  for change in changes { expect contest.apply(change) == :changed }
+  for change in changes.reversed() { expect contest.apply(change) == :repeat }
+  expect contest.apply(:open("daily", 1)) == :repeat
+  expect contest.leaders_of("daily") == "a" and contest.standings("daily").stage == :final
+}
+
+test "a change that contradicts an earlier one, or names no board, is refused" {
+  var contest = daily_and_weekly()
+  _ = contest.apply(submission("a", "Lan", 5, ["daily"]))
+  expect contest.apply(submission("a", "Lan", 6, ["daily"])) fails :id_taken
+  expect contest.apply(submission("a", "Lan", 5, ["weekly"])) fails :id_taken
+  expect contest.apply(submission("b", "An", 9, ["daily", "dialy"])) fails :unknown_board("dialy")
+  expect contest.apply(submission("b", "An", 9, [])) fails :no_open_board
+  expect contest.apply(:open("daily", 3)) fails :other_prizes(1)
+  expect contest.apply(:close("yearly")) fails :unknown_board("yearly")
+  expect contest.leaders_of("daily") == "a"
+}
+
+test "a board that's named twice has the run once" {
+  var contest = daily_and_weekly()
+  _ = contest.apply(submission("a", "Lan", 5, ["weekly", "weekly"]))
+  expect contest.leaders_of("weekly") == "a"
+}

@@ -1,0 +1,60 @@
+// The lines of JSON that the game's server sends and receives. README.md describes them.
+import json { Json }
+import ./board { Prizes, Stage, Standings }
+import ./contest { Change, Submission }
+import ./ranking { Run }
+
+type Name = Text where not it.is_empty(), "can't be empty"
+
+type Request = open(OpenRequest) | submit(SubmitRequest) | close(CloseRequest)
+data OpenRequest { board: Name, prizes: Prizes }
+data SubmitRequest { run: Name, player: Name, score: Int, boards: List<Name>, replay: Text }
+data CloseRequest { board: Name }
+
+Request is Json { tag = :member("type") }
+
+pub fn read_change(line: [u8]) -> Change {
+  // Only a checker gives verdicts, and never the sender of the scores.
+  claim if succeeds { result is not :judge(_, _) }
+
+  match json.decode<Request>(line) {
+    :open(request) => :open(request.board, request.prizes)
+    :submit(request) => {
+      run = Run {
+        id: request.run,
+        player: request.player,
+        score: request.score,
+        replay: request.replay,
+      }
+
+      :submit(Submission { run, boards: request.boards.map(name => name) })
+    }
+    :close(request) => :close(request.board)
+  }
+}
+
+type Message = accepted(Accepted) | refused(Refused) | standings(BoardStandings)
+data Accepted { line: Int, late_for: List<Text>? }
+data Refused { line: Int, reason: Text }
+data BoardStandings { board: Text, stage: Stage, places: List<Row> }
+data Row { player: Text, score: Int, run: Text, verified: Bool }
+
+Message is Json { tag = :member("type") }
+
+fn Message.line(self) -> Text { json.encode(self) + "\n" }
+
+pub fn accepted(line: Int, missed_boards: [Text]) -> Text {
+  late_for: List<Text>? = if missed_boards.is_empty() { none } else { copy missed_boards }
+  Message.accepted(Accepted { line, late_for }).line()
+}
+
+pub fn refused(line: Int, reason: Str) -> Text { Message.refused(Refused { line, reason }).line() }
+
+pub fn standings(board_name: Str, current: Standings) -> Text {
+  places = current.places.map(place => {
+    run = place.entry.run
+    Row { player: run.player, score: run.score, run: run.id, verified: place.is_verified }
+  })
+
+  Message.standings(BoardStandings { board: board_name, stage: current.stage, places }).line()
+}

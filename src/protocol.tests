@@ -1,0 +1,40 @@
+import ./board { Place }
+import ./ranking { Entry }
+
+const submit_line =
+  `{"type":"submit","run":"a","player":"Đức","score":9,"boards":["Huế"],"replay":"x"}`
+
+test "each kind of line is read" {
+  run = Run { id: "a", player: "Đức", score: 9, replay: "x" }
+  expect read_change(submit_line) == :submit(Submission { run, boards: ["Huế"] })
+  expect read_change(`{"type":"open","board":"Huế","prizes":3}`) == :open("Huế", 3)
+  expect read_change(`{"board":"Huế","type":"close"}`) == :close("Huế")
+}
+
+test "a malformed line is refused" {
+  line = each(
+    `{"type":"open","board":"daily","prizes":0}`,
+    `{"type":"open","board":"","prizes":1}`,
+    `{"type":"judge","run":"a","verdict":"valid"}`,
+    `{"type":"close"}`,
+    `{"type":"close","board":"daily"`,
+  )
+  expect read_change(line) fails json.Error { .. }
+}
+
+test "a score has to be a whole number of 64 bits" {
+  expect read_change(
+    submit_line.replace("9", each("9.5", `"9"`, "9223372036854775808"))
+  ) fails json.Error { .. }
+}
+
+test "each kind of line is written" {
+  entry = Entry { number: 0, run: Frozen.of(Run { id: "a", player: "Đức", score: 9, replay: "x" }) }
+  expect standings("Huế", Standings { stage: :final, places: [Place { entry, is_verified: true }] })
+    == `{"type":"standings","board":"Huế","stage":"final","places":[`
+      + `{"player":"Đức","score":9,"run":"a","verified":true}]}`
+      + "\n"
+  expect accepted(1, []) == `{"type":"accepted","line":1}` + "\n"
+  expect accepted(2, ["daily"]) == `{"type":"accepted","line":2,"late_for":["daily"]}` + "\n"
+  expect refused(3, "no") == `{"type":"refused","line":3,"reason":"no"}` + "\n"
+}

@@ -1,0 +1,40 @@
+import ./lines { close, open, submit, summarize }
+
+fn Desk.report_after(edit self, input: Str) -> List<Text> {
+  for line in input.lines() { @receive_line(line) }
+  summarize(@take_report())
+}
+
+test "standings are published once for a batch, and only if they've changed" {
+  var desk = Desk.new()
+  expect desk.report_after(open("daily", 1)) == ["accepted 1", "daily open:"]
+  expect desk.report_after(submit("a", "Lan", 5, "daily") + submit("b", "An", 7, "daily"))
+    == ["accepted 2", "accepted 3", "daily open: b?"]
+  expect desk.report_after(submit("c", "Hoa", 7, "daily")) == ["accepted 4"]
+  expect desk.report_after(close("daily")) == ["accepted 5", "daily closed: b?"]
+}
+
+test "a bad line is refused, a blank one is skipped, and the next one still counts" {
+  var desk = Desk.new()
+  expect desk.report_after("nonsense\n \n" + close("daily") + open("daily", 1))
+    == ["refused 1", "refused 3", "accepted 4", "daily open:"]
+}
+
+test "a reply says why a line was refused, or which boards a run was late for" {
+  var desk = Desk.new()
+  _ = desk.report_after(open("daily", 1) + open("weekly", 0) + open("weekly", 1) + close("daily"))
+  desk.receive_line(submit("a", "Lan", 5, "daily Huế"))
+  desk.receive_line(submit("a", "Lan", 5, "daily weekly"))
+  expect desk.take_report().lines()[..2] == [
+    `{"type":"refused","line":5,"reason":"there's no board named Huế"}`,
+    `{"type":"accepted","line":6,"late_for":["daily"]}`,
+  ]
+}
+
+test "a damaged line gets exactly one reply" (position: u8, new_byte: u8) {
+  var desk = Desk.new(), line = submit("a", "Lan", 5, "daily").into_bytes()
+  _ = desk.report_after(open("daily", 1))
+  line[Int(position) % line.size] = new_byte
+  desk.receive_line(line)
+  expect summarize(desk.take_report()).count(reply => reply.ends_with("ed 2")) == 1
+}

@@ -1,0 +1,33 @@
+// Builds the lines that tests send and expect.
+import json
+
+pub fn open(board: Str, prizes: Int) -> Text {
+  "\{\"type\":\"open\",\"board\":\"{board}\",\"prizes\":{prizes}}\n"
+}
+
+pub fn close(board: Str) -> Text { "\{\"type\":\"close\",\"board\":\"{board}\"}\n" }
+
+// `boards` is a list of names with spaces between them.
+pub fn submit(run: Str, player: Str, score: Int, boards: Str, replay: Str = "genuine") -> Text {
+  names = boards.words().map(name => json.quote(name)).join(",")
+  "\{\"type\":\"submit\",\"run\":\"{run}\",\"player\":\"{player}\",\"score\":{score},"
+    + "\"boards\":[{names}],\"replay\":\"{replay}\"}\n"
+}
+
+// Shortens each line of output, as in "accepted 3" or "daily closed: a b?", where b is unchecked.
+pub fn summarize(output: Str) -> List<Text> {
+  output.lines().map(line => summarize_line(line) catch e { panic("can't read {line}: {e}") })
+}
+
+fn summarize_line(line: Str) -> Text {
+  message = json.parse(line)
+  kind = message.at("type").text()
+  if kind != "standings" { return "{kind} {message.at("line").int()}" }
+
+  var summary = "{message.at("board").text()} {message.at("stage").text()}:"
+  for place in message.at("places").items() {
+    summary += " {place.at("run").text()}{if place.at("verified").bool() { "" } else { "?" }}"
+  }
+
+  summary
+}

@@ -1,0 +1,72 @@
+// Decides which of the runs that need a check gets the next free helper.
+import backoff
+import ./ranking { Run }
+
+pub type HelperCount = Int where it >= 1
+
+// An unchecked run in a prize position. A run may be listed once for each of its boards.
+pub data Need { run: Frozen<Run>, is_board_closed: Bool }
+
+const first_pause = 1s
+const longest_pause = 5m
+
+// A run that has crashed the checker this often is stuck. It's still tried again, but it no longer
+// goes ahead of other runs, or a few like it could keep all the helpers to themselves.
+const crashes_until_stuck = 5
+
+data Ticket { ready_at: MonotonicTime, crashes: Int = 0 }
+
+pub type Schedule {
+  pub readonly helpers: HelperCount,
+  pub readonly running: Set<Text> = Set(),
+  tickets: Map<Text, Ticket> = Map(),
+}
+  claim @running.size <= @helpers
+
+pub fn Schedule.new(helpers: HelperCount) -> Schedule { Schedule { helpers } }
+
+// Returns a run to check now, if a helper is free. Closed boards go first, since their prizes are
+// waiting, and otherwise the run that has been ready for longest.
+pub fn Schedule.start_next(edit self, needs: [Need], now: MonotonicTime) -> Frozen<Run>? {
+  claim if result is some(run) {
+    needs.any(need => need.run == run) and not (old @running).has(run.id) and @running.has(run.id)
+  }
+
+  for need in needs {
+    _ = @tickets.get_or_insert(need.run.id, Ticket { ready_at: now })
+  }
+
+  if @running.size >= @helpers { return none }
+
+  ready =
+    needs.filter(need => not @running.has(need.run.id) and @tickets[need.run.id].ready_at <= now)
+  next = try ready.min_by(need => (not @is_urgent(need), @tickets[need.run.id].ready_at))
+  @running.add(next.run.id)
+  next.run
+}
+
+fn Schedule.is_urgent(self, need: Need) -> Bool { need.is_board_closed and not @is_stuck(need) }
+
+pub fn Schedule.is_stuck(self, need: Need) -> Bool {
+  @tickets.get(need.run.id) is some(ticket) and ticket.crashes >= crashes_until_stuck
+}
+
+pub fn Schedule.finish(edit self, run: Str) {
+  @running.swap_remove(run)
+  @tickets.swap_remove(run)
+}
+
+// Frees the helper, and holds the run back for longer after each crash.
+pub fn Schedule.retry_later(edit self, run: Str, now: MonotonicTime) {
+  @running.swap_remove(run)
+  edit ticket = @tickets[run]
+  ticket.crashes += 1
+  ticket.ready_at = now + backoff.delay_after(ticket.crashes, first_pause, longest_pause)
+}
+
+// Returns how long it is until one of these runs is no longer held back.
+pub fn Schedule.time_until_retry(self, needs: [Need], now: MonotonicTime) -> Duration {
+  ready_times = needs.filter_map(need => @tickets.get(need.run.id)?.ready_at)
+  soonest = ready_times.filter(time => time > now).min() else return forever
+  soonest - now
+}

@@ -1,7 +1,9 @@
-// Takes in lines and works out what to publish. It uses no ports, and leaves those to the worker.
+// Takes in lines and verdicts, and works out what to publish and what to check. It uses no ports.
 import ./board { Standings }
 import ./contest { Change, Contest }
 import ./protocol
+import ./schedule { Need }
+import ./verdicts { Verdict }
 
 pub type Desk {
   contest: Contest,
@@ -31,6 +33,10 @@ pub fn Desk.receive_line(edit self, line: [u8]) {
   @replies += protocol.accepted(@lines_read, missed)
 }
 
+pub fn Desk.receive_verdict(edit self, run: Str, verdict: Verdict) {
+  @apply(:judge(run, verdict)) catch _ { panic("a verdict is never refused") }
+}
+
 fn Desk.refuse(edit self, reason: Str) { @replies += protocol.refused(@lines_read, reason) }
 
 fn Desk.apply(edit self, change: Change) {
@@ -49,4 +55,19 @@ pub fn Desk.take_report(edit self) -> Text {
   }
 
   report
+}
+
+// Returns the unchecked runs in the last report's prize positions. No other run is worth a check,
+// since it can only win if one of these proves false.
+pub fn Desk.needs(self) -> List<Need> {
+  var needs = List<Need>()
+  for _, standings in @published {
+    if standings.stage is :final { continue }
+    for place in standings.places {
+      if place.is_verified { continue }
+      needs.push(Need { run: place.entry.run, is_board_closed: standings.stage is :closed })
+    }
+  }
+
+  needs
 }

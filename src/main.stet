@@ -1,18 +1,31 @@
-// scores
+// scores --checker PROGRAM [--helpers N] [--timeout DURATION]
 //
-// Reads boards and runs from standard input, and writes standings to standard output.
+// Reads boards and runs from standard input, has PROGRAM replay the runs that could win a prize,
+// and writes standings to standard output.
 import cli
 import io
+import ./checker { Checker }
+import ./schedule { HelperCount }
 import ./worker
 
-// Reads scores as lines of JSON, and publishes each board's standings.
-data Options {}
+// Reads scores as lines of JSON, checks those that could win a prize, and publishes the standings.
+data Options {
+  checker: cli.Setting,      // the program that replays a run, and prints valid or invalid
+  helpers: HelperCount = 2,  // how many runs to check at once
+  timeout: Timeout = 10m,    // the time limit for each check
+}
 
-Options is cli.Cli
+type Timeout = Duration where it > 0s, "has to be more than 0s"
+
+Options is cli.Cli {
+  checker as "--checker PROGRAM", timeout as "--timeout DURATION"
+}
 
 fn main() -> u8 {
-  _ = cli.read<Options>("scores") catch e { return cli.report(e) }
-  worker.run() catch e { return io.report(1, "scores: {e}") }
+  options = cli.read<Options>("scores") catch e { return cli.report(e) }
+  checker = Checker { program: options.checker, timeout: options.timeout }
+  stuck = worker.run(checker, options.helpers) catch e { return io.report(1, "scores: {e}") }
+  if stuck.is_empty() { return 0 }
 
-  0
+  io.report(3, "scores: the checker keeps crashing on these runs: {stuck.keys().join(", ")}")
 }

@@ -1,27 +1,151 @@
-// These tests run the real main on a simulated machine.
-import server/scenarios { becomes_true, run_command, start_command }
-import ./lines { open, submit, summarize }
+// These tests run the real main on a simulated machine, with a fake checker.
+import io
+import json
+import tasks
+import server/scenarios { CommandResult, becomes_true, run_command, start_command, wait }
+import ./lines { close, open, submit, summarize }
 
-fn with_tool(scene: fn()) { scenarios.run(main, autostart: false, scene) }
+shared port Replays = ReplayLog { begin, end, runs, most_at_once }
 
-test "standings are published while the input stays open" with scenarios {
+type ReplayLog { started: List<Text> = [], running: Int = 0, peak: Int = 0 }
+
+// Returns how many times the run was tried before.
+fn ReplayLog.begin(edit self, run: Text) -> Int {
+  @started.push(run)
+  @running += 1
+  @peak = max(@peak, @running)
+  @started.count(other => other == run) - 1
+}
+
+fn ReplayLog.end(edit self) { @running -= 1 }
+fn ReplayLog.runs(self) -> Text { @started.join(" ") }
+fn ReplayLog.most_at_once(self) -> Int { @peak }
+
+with Replays = ReplayLog {}
+
+// A run's replay has a word for what the checker does on each try, and the last word repeats.
+fn replay() -> u8 {
+  question = json.parse(io.read_stdin())
+  tries = Replays.begin(question.at("run").text())
+  script = question.at("replay").text()
+  action = script.words().get(tries) else script.words().last() else panic("a replay has a word")
+  _ = tasks.sleep(if action == "hang" { 24h } else { 10s })
+  Replays.end()
+
+  // It says "invalid" as it crashes, which is the worst that it could do.
+  io.write_stdout(if action == "genuine" { "valid\n" } else { "invalid\n" })
+  if action == "genuine" or action == "false" { 0 } else { 1 }
+}
+
+fn with_tool(scene: fn()) {
+  scenarios.run(main, autostart: false, other_programs: _ => replay() catch _ { 1 }, scene)
+}
+
+const arguments = "--checker replay --timeout 1m"
+
+fn standings_in(output: Str) -> List<Text> { summarize(output).filter(line => line.contains(":")) }
+
+test "standings are published while input arrives and checks go on" with scenarios {
   with_tool(() => {
-    process = start_command("")
+    process = start_command(arguments)
     line = submit("a", "Lan", 5, "daily")
     process.type_text(open("daily", 1) + line[..20])
     expect becomes_true(1s, () => summarize(process.stdout()) == ["accepted 1", "daily open:"])
 
     process.type_text(line[20..])
-    expect becomes_true(1s, () => summarize(process.stdout()).has("daily open: a?"))
+    wait(1s)
+    process.type_text(submit("b", "An", 9, "daily", "false"))
+    wait(1s)
+    expect standings_in(process.stdout()) == ["daily open:", "daily open: a?", "daily open: b?"]
+
+    // The verdict on a, which came after b had displaced it, is still good.
+    wait(1m)
+    process.type_text(close("daily"))
+    wait(1s)
+    expect standings_in(process.stdout())[3..] == ["daily open: a", "daily final: a"]
+    expect Replays.runs() == "a b"
 
     process.close_input()
     expect process.wait_for_exit(1s) == 0
   })
 }
 
-test "the last line needs no line ending" with scenarios {
+test "only the runs that could win are checked, once for all their boards" with scenarios {
   with_tool(() => {
-    result = run_command("", input: open("daily", 1).trim())
-    expect summarize(result.stdout) == ["accepted 1", "daily open:"]
+    input = open("daily", 1)
+      + open("weekly", 2)
+      + submit("a", "Lan", 9, "daily weekly", "false")
+      + submit("b", "Lan", 7, "daily weekly")
+      + submit("c", "Lan", 6, "daily weekly")
+      + submit("d", "An", 7, "daily weekly")
+      + submit("e", "Hoa", 5, "daily weekly")
+      + close("daily")
+      + close("weekly").trim()  // The last line needs no line ending.
+    result = run_command(arguments, input: input)
+    finals = standings_in(result.stdout).filter(line => line.contains("final"))
+    expect result.exit_code == 0 and finals == ["daily final: b", "weekly final: b d"]
+    expect Replays.runs() is "a d b" | "d a b"  // a and d start at the same moment.
+  })
+}
+
+test "all the helpers work at once, and no more" with scenarios {
+  with_tool(() => {
+    var input = open("daily", 7)
+    for n in 0..7 { input += submit("r{n}", "p{n}", n, "daily") }
+    expect run_command("{arguments} --helpers 3", input: input).exit_code == 0
+    expect Replays.most_at_once() == 3
+  })
+}
+
+test "a run keeps its place through crashes and hangs" with scenarios {
+  with_tool(() => {
+    input = open("daily", 1)
+      + submit("a", "Lan", 9, "daily", "crash hang crash genuine")
+      + submit("b", "An", 5, "daily")
+      + close("daily")
+    result = run_command(arguments, input: input)
+    expect standings_in(result.stdout) == ["daily closed: a?", "daily final: a"]
+    expect result.exit_code == 0 and Replays.runs() == "a a a a"
+  })
+}
+
+test "a run that always crashes the checker holds up only its own board" with scenarios {
+  with_tool(() => {
+    input = open("daily", 1)
+      + open("Huế", 1)
+      + submit("a", "Lan", 9, "daily", "crash")
+      + submit("b", "An", 5, "daily Huế")
+      + close("daily")
+      + close("Huế")
+    result = run_command("{arguments} --helpers 1", input: input)
+    expect standings_in(result.stdout) == ["daily closed: a?", "Huế closed: b?", "Huế final: b"]
+    expect result.exit_code == 3 and Replays.runs() == "a b a a a a"
+    expect result.stderr.ends_with("scores: the checker keeps crashing on these runs: a\n")
+  })
+}
+
+test "while the input is open, a stuck run is tried until the checker works" with scenarios {
+  with_tool(() => {
+    process = start_command(arguments)
+    script = "crash ".repeat(8) + "genuine"
+    process.type_text(open("daily", 1) + submit("a", "Lan", 9, "daily", script) + close("daily"))
+    expect becomes_true(10m, () => standings_in(process.stdout()).has("daily final: a"))
+  })
+}
+
+test "a wrong command line exits with 2" with scenarios {
+  with_tool(() => {
+    expect run_command(
+      each("", "--checker replay --helpers 0", "--checker replay --timeout 0s")
+    ).exit_code == 2
+  })
+}
+
+test "the worker stops if nobody reads its output" with scenarios {
+  with_tool(() => {
+    process = start_command(arguments)
+    process.close_output()
+    process.type_text(open("daily", 1))
+    expect process.wait_for_exit(1m) == 1
   })
 }

@@ -2,7 +2,7 @@
 import backoff
 import ./ranking { Run }
 
-pub type HelperCount = Int where it >= 1
+pub type HelperCount = Size where it >= 1
 
 // An unchecked run in a prize position. A run may be listed once for each of its boards.
 pub data Need { run: Frozen<Run>, is_board_closed: Bool }

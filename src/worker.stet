@@ -1,19 +1,110 @@
-// Connects the desk to standard input and output.
+// The running worker. One task reads the input, one for each helper runs the checker, and they all
+// send their news to the coordinator, which alone has the state.
 import io
+import queue
 import streams
 import system
+import tasks
+import ./checker { Checker, Outcome }
 import ./desk { Desk }
+import ./ranking { Run }
+import ./schedule { HelperCount, Need, Schedule }
 
-pub fn run() {
-  var desk = Desk.new()
-  read_input(lines => {
-    for line in lines { desk.receive_line(line) }
-    io.write_stdout(desk.take_report())
-  })
+type News =
+  | lines(List<List<u8>>)
+  | end_of_input
+  | input_failed(io.Error)
+  | checked(run: Text, outcome: Outcome)
+
+// This bounds how far the reader gets ahead, and how much one round of the coordinator takes on.
+const inbox_size = 16
+
+shared port Inbox = queue.Queue<News> { handle }
+shared port Jobs = queue.Queue<Frozen<Run>> { handle }
+
+fn inbox(take request: queue.Request<News>) -> queue.Response<News> { Inbox.handle(request) }
+
+fn jobs(take request: queue.Request<Frozen<Run>>) -> queue.Response<Frozen<Run>> {
+  Jobs.handle(request)
+}
+
+// Works until the input has ended, and all that's left to check is stuck. Returns those runs' ids.
+pub fn run(checker: Checker, helpers: HelperCount) -> Set<Text> {
+  var coordinator = Coordinator { desk: Desk.new(), schedule: Schedule.new(helpers) }
+  with Inbox = queue.Queue<News>.new(inbox_size), Jobs = queue.Queue<Frozen<Run>>.new(helpers) {
+    tasks.cancel_when(
+      () => coordinator.run(),
+      () => {
+        _ = tasks.all(forward_input, () => tasks.each_index(helpers, _ => run_checks(checker)))
+      },
+    )
+  }
+}
+
+type Coordinator { desk: Desk, schedule: Schedule, has_input_ended: Bool = false }
+
+fn Coordinator.run(edit self) -> Set<Text> {
+  loop {
+    report = @desk.take_report()
+    if not report.is_empty() { io.write_stdout(report) }
+
+    needs = @desk.needs()
+    if @has_input_ended and needs.all(need => @schedule.is_stuck(need)) {
+      return Set.of(needs.map(need => need.run.id))
+    }
+
+    for news in take @start_checks_and_wait(needs) { @receive(news) }
+  }
+}
+
+// Returns no news if it's time to try a run again.
+fn Coordinator.start_checks_and_wait(edit self, needs: [Need]) -> List<News> {
+  now = Clock.monotonic()
+  while @schedule.start_next(needs, now) is some(next) {
+    if not queue.try_put(jobs, next) { panic("the queue has room for each helper's run") }
+  }
+
+  pause = @schedule.time_until_retry(needs, now)
+  match take tasks.limit_waits(pause, () => queue.pop_many(inbox, inbox_size)) {
+    :ok(batch) => batch
+    :not_yet => []
+    :done => panic("the inbox is never closed")
+  }
+}
+
+fn Coordinator.receive(edit self, take news: News) {
+  // A crash is never taken for a verdict.
+  claim before Desk.receive_verdict(_, run, verdict) { old news == :checked(run, :judged(verdict)) }
+
+  match news {
+    :lines(lines) => for line in lines { @desk.receive_line(line) }
+    :end_of_input => @has_input_ended = true
+    :input_failed(e) => fail e
+    :checked(id, :judged(verdict)) => {
+      @desk.receive_verdict(id, verdict)
+      @schedule.finish(id)
+    }
+    :checked(id, :crashed(reason)) => {
+      Log.line("scores: no verdict on run {id}: {system.unquoted_line(reason)}")
+      @schedule.retry_later(id, Clock.monotonic())
+    }
+  }
+}
+
+// Sending only fails once the coordinator has ended, when the news no longer matters.
+fn send(take news: News) { _ = queue.put(inbox, news) }
+
+fn run_checks(checker: Checker) {
+  while queue.pop(jobs) is :ok(next) { send(:checked(next.id, checker.check(next.value))) }
+}
+
+fn forward_input() {
+  read_input(lines => send(:lines(lines))) catch e { return send(:input_failed(e)) }
+  send(:end_of_input)
 }
 
 // Passes on all the whole lines that have arrived, without waiting for more.
-fn read_input(handle: fn(take List<List<u8>>) fails io.Error) {
+fn read_input(handle: fn(take List<List<u8>>)) {
   var reader = streams.LineReader.new(system.no_limit), has_ended = false
   while not has_ended {
     chunk = io.read_stdin_chunk()

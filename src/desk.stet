@@ -12,10 +12,18 @@ pub type Desk {
   published: Map<Text, Standings> = Map(),
   // The rest is what has happened since then.
   affected_boards: Set<Text>,
+  changes: List<Change> = [],
   replies: Text = "",
 }
 
-pub fn Desk.new() -> Desk { Desk { contest: Contest.new(), affected_boards: Set() } }
+// `text` tells the world about `changes`, so they have to be saved before it's written.
+pub data Report { changes: List<Change>, text: Text }
+
+// The first report has every board, since the last run may have been killed before it could tell.
+pub fn Desk.new(take restored: Contest) -> Desk {
+  affected_boards = Set.of(restored.boards.keys())
+  Desk { contest: restored, affected_boards }
+}
 
 pub fn Desk.receive_line(edit self, line: [u8]) {
   @lines_read += 1
@@ -42,19 +50,20 @@ fn Desk.refuse(edit self, reason: Str) { @replies += protocol.refused(@lines_rea
 fn Desk.apply(edit self, change: Change) {
   if @contest.apply(change) is :repeat { return }
   @affected_boards.extend(@contest.boards_affected_by(change))
+  @changes.push(change)
 }
 
-// Returns the replies since the last report, and then the standings that have changed.
-pub fn Desk.take_report(edit self) -> Text {
-  var report = replace(edit @replies, "")
+// The text has the replies since the last report, and then the standings that have changed.
+pub fn Desk.take_report(edit self) -> Report {
+  var text = replace(edit @replies, "")
   for name in replace(edit @affected_boards, Set()) {
     current = @contest.standings(name)
     if @published.get(name) == current { continue }
-    report += protocol.standings(name, current)
+    text += protocol.standings(name, current)
     @published[name] = current
   }
 
-  report
+  Report { changes: replace(edit @changes, []), text }
 }
 
 // Returns the unchecked runs in the last report's prize positions. No other run is worth a check,

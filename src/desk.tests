@@ -2,11 +2,11 @@ import ./lines { close, open, submit, summarize }
 
 fn Desk.report_after(edit self, input: Str) -> List<Text> {
   for line in input.lines() { @receive_line(line) }
-  summarize(@take_report())
+  summarize(@take_report().text)
 }
 
 test "standings are published once for a batch, and only if they've changed" {
-  var desk = Desk.new()
+  var desk = Desk.new(Contest.new())
   expect desk.report_after(open("daily", 1)) == ["accepted 1", "daily open:"]
   expect desk.report_after(submit("a", "Lan", 5, "daily") + submit("b", "An", 7, "daily"))
     == ["accepted 2", "accepted 3", "daily open: b?"]
@@ -15,26 +15,26 @@ test "standings are published once for a batch, and only if they've changed" {
 }
 
 test "a bad line is refused, a blank one is skipped, and the next one still counts" {
-  var desk = Desk.new()
+  var desk = Desk.new(Contest.new())
   expect desk.report_after("nonsense\n \n" + close("daily") + open("daily", 1))
     == ["refused 1", "refused 3", "accepted 4", "daily open:"]
 }
 
 test "a reply says why a line was refused, or which boards a run was late for" {
-  var desk = Desk.new()
+  var desk = Desk.new(Contest.new())
   _ = desk.report_after(open("daily", 1) + open("weekly", 0) + open("weekly", 1) + close("daily"))
   desk.receive_line(submit("a", "Lan", 5, "daily Huế"))
   desk.receive_line(submit("a", "Lan", 5, "daily weekly"))
-  expect desk.take_report().lines()[..2] == [
+  expect desk.take_report().text.lines()[..2] == [
     `{"type":"refused","line":5,"reason":"there's no board named Huế"}`,
     `{"type":"accepted","line":6,"late_for":["daily"]}`,
   ]
 }
 
 test "a damaged line gets exactly one reply" (position: u8, new_byte: u8) {
-  var desk = Desk.new(), line = submit("a", "Lan", 5, "daily").into_bytes()
+  var desk = Desk.new(Contest.new()), line = submit("a", "Lan", 5, "daily").into_bytes()
   _ = desk.report_after(open("daily", 1))
   line[Int(position) % line.size] = new_byte
   desk.receive_line(line)
-  expect summarize(desk.take_report()).count(reply => reply.ends_with("ed 2")) == 1
+  expect summarize(desk.take_report().text).count(reply => reply.ends_with("ed 2")) == 1
 }

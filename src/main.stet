@@ -1,4 +1,4 @@
-// scores --checker PROGRAM [--helpers N] [--timeout DURATION]
+// scores --state FOLDER --checker PROGRAM [--helpers N] [--timeout DURATION]
 //
 // Reads boards and runs from standard input, has PROGRAM replay the runs that could win a prize,
 // and writes standings to standard output.
@@ -10,6 +10,7 @@ import ./worker
 
 // Reads scores as lines of JSON, checks those that could win a prize, and publishes the standings.
 data Options {
+  state: cli.File,           // where to keep the runs and verdicts
   checker: cli.Setting,      // the program that replays a run, and prints valid or invalid
   helpers: HelperCount = 2,  // how many runs to check at once
   timeout: Timeout = 10m,    // the time limit for each check
@@ -18,13 +19,17 @@ data Options {
 type Timeout = Duration where it > 0s, "has to be more than 0s"
 
 Options is cli.Cli {
+  state as "--state FOLDER"
   checker as "--checker PROGRAM", timeout as "--timeout DURATION"
 }
 
 fn main() -> u8 {
   options = cli.read<Options>("scores") catch e { return cli.report(e) }
   checker = Checker { program: options.checker, timeout: options.timeout }
-  stuck = worker.run(checker, options.helpers) catch e { return io.report(1, "scores: {e}") }
+  stuck = worker.run(options.state.path(), checker, options.helpers) catch e {
+    return io.report(1, "scores: {e}")
+  }
+
   if stuck.is_empty() { return 0 }
 
   io.report(3, "scores: the checker keeps crashing on these runs: {stuck.keys().join(", ")}")

@@ -2,7 +2,9 @@
 import io
 import json
 import tasks
-import server/scenarios { CommandResult, becomes_true, run_command, start_command, wait }
+import server/scenarios {
+  becomes_true, power_loss, run_command, set_disk_fault, start_command, wait,
+}
 import ./lines { close, open, submit, summarize }
 
 shared port Replays = ReplayLog { begin, end, runs, most_at_once }
@@ -41,7 +43,7 @@ fn with_tool(scene: fn()) {
   scenarios.run(main, autostart: false, other_programs: _ => replay() catch _ { 1 }, scene)
 }
 
-const arguments = "--checker replay --timeout 1m"
+const arguments = "--state state --checker replay --timeout 1m"
 
 fn standings_in(output: Str) -> List<Text> { summarize(output).filter(line => line.contains(":")) }
 
@@ -136,7 +138,7 @@ test "while the input is open, a stuck run is tried until the checker works" wit
 test "a wrong command line exits with 2" with scenarios {
   with_tool(() => {
     expect run_command(
-      each("", "--checker replay --helpers 0", "--checker replay --timeout 0s")
+      each("", "{arguments} --helpers 0", "--state state --checker replay --timeout 0s")
     ).exit_code == 2
   })
 }
@@ -147,5 +149,72 @@ test "the worker stops if nobody reads its output" with scenarios {
     process.close_output()
     process.type_text(open("daily", 1))
     expect process.wait_for_exit(1m) == 1
+  })
+}
+
+test "after a power cut, the worker goes on where it was" with scenarios {
+  with_tool(() => {
+    process = start_command(arguments)
+    process.type_text(
+      open("daily", 1)
+        + submit("a", "Lan", 9, "daily", "false")
+        + submit("b", "Lan", 7, "daily", "hang genuine")
+        + close("daily")
+    )
+    wait(15s)
+    expect standings_in(process.stdout()) == ["daily closed: a?", "daily closed: b?"]
+
+    power_loss()
+    expect standings_in(run_command(arguments).stdout) == ["daily closed: b?", "daily final: b"]
+    expect standings_in(run_command(arguments).stdout) == ["daily final: b"]
+    expect Replays.runs() == "a b b"
+  })
+}
+
+test "whatever fails, no accepted run is lost and the winners are the same" with scenarios {
+  requests = [
+    open("daily", 2),
+    submit("a", "Lan", 9, "daily", "false"),
+    submit("b", "An", 7, "daily"),
+    submit("c", "Lan", 7, "daily"),
+    submit("d", "Hoa", 7, "daily"),
+    close("daily"),
+  ]
+
+  with_tool(() => {
+    first = simulate(() => run_command(arguments, input: requests.join("")))
+    power_loss()
+
+    // A kill may cut the last line short. The sender sends again what wasn't accepted.
+    heard = summarize(first.stdout[..(first.stdout.find_last('\n') else 0)])
+    accepted = heard.count(line => line.starts_with("accepted"))
+    second = run_command(arguments, input: requests[accepted..].join(""))
+    expect second.exit_code == 0 and standings_in(second.stdout).last() == "daily final: b c"
+    expect heard.all(line => not line.contains("final") or line == "daily final: b c")
+
+    // A board that was announced as final needs no more checks.
+    if heard.has("daily final: b c") { expect summarize(second.stdout) == ["daily final: b c"] }
+  })
+}
+
+test "a run that can't be saved isn't accepted" with scenarios {
+  with_tool(() => {
+    process = start_command(arguments)
+    process.type_text(open("daily", 1))
+    wait(1s)
+    set_disk_fault(:error)
+    process.type_text(submit("a", "Lan", 9, "daily"))
+    expect process.wait_for_exit(1m) == 1
+    expect summarize(process.stdout()) == ["accepted 1", "daily open:"]
+    set_disk_fault(:ok)
+  })
+}
+
+test "a second worker can't use the same folder" with scenarios {
+  with_tool(() => {
+    _first = start_command(arguments)
+    wait(1s)
+    second = run_command(arguments, input: open("daily", 1))
+    expect second.exit_code == 1 and second.stdout == ""
   })
 }

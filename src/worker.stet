@@ -7,6 +7,7 @@ import system
 import tasks
 import ./checker { Checker, Outcome }
 import ./desk { Desk }
+import ./journal { Journal }
 import ./ranking { Run }
 import ./schedule { HelperCount, Need, Schedule }
 
@@ -29,8 +30,14 @@ fn jobs(take request: queue.Request<Frozen<Run>>) -> queue.Response<Frozen<Run>>
 }
 
 // Works until the input has ended, and all that's left to check is stuck. Returns those runs' ids.
-pub fn run(checker: Checker, helpers: HelperCount) -> Set<Text> {
-  var coordinator = Coordinator { desk: Desk.new(), schedule: Schedule.new(helpers) }
+pub fn run(state_folder: Path, checker: Checker, helpers: HelperCount) -> Set<Text> {
+  (opened, restored) = journal.open(state_folder)
+  var coordinator = Coordinator {
+    journal: opened,
+    desk: Desk.new(restored),
+    schedule: Schedule.new(helpers),
+  }
+
   with Inbox = queue.Queue<News>.new(inbox_size), Jobs = queue.Queue<Frozen<Run>>.new(helpers) {
     tasks.cancel_when(
       () => coordinator.run(),
@@ -41,12 +48,11 @@ pub fn run(checker: Checker, helpers: HelperCount) -> Set<Text> {
   }
 }
 
-type Coordinator { desk: Desk, schedule: Schedule, has_input_ended: Bool = false }
+type Coordinator { journal: Journal, desk: Desk, schedule: Schedule, has_input_ended: Bool = false }
 
 fn Coordinator.run(edit self) -> Set<Text> {
   loop {
-    report = @desk.take_report()
-    if not report.is_empty() { io.write_stdout(report) }
+    @publish()
 
     needs = @desk.needs()
     if @has_input_ended and needs.all(need => @schedule.is_stuck(need)) {
@@ -55,6 +61,15 @@ fn Coordinator.run(edit self) -> Set<Text> {
 
     for news in take @start_checks_and_wait(needs) { @receive(news) }
   }
+}
+
+fn Coordinator.publish(edit self) {
+  // Nothing is announced that a crash could take back.
+  claim before io.write_stdout(_) { Journal.save returned _ }
+
+  report = @desk.take_report()
+  @journal.save(take report.changes)
+  if not report.text.is_empty() { io.write_stdout(report.text) }
 }
 
 // Returns no news if it's time to try a run again.

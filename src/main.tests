@@ -218,3 +218,76 @@ test "a second worker can't use the same folder" with scenarios {
     expect second.exit_code == 1 and second.stdout == ""
   })
 }
+
+// The ranges are narrow so that players repeat and scores tie.
+type Few = Int where 1 <= it <= 3
+type Boards = daily | weekly | both
+data Attempt { player: Few, score: Few, boards: Boards, is_genuine: Bool, crashes_first: Bool }
+type Step = attempt(Attempt) | close_daily | pause | power_cut
+type Steps = List<Step> where it.size <= 24
+
+// The spec's winners: check every run, and keep each player's first in order of score.
+fn final_if_all_were_checked(board: Str, prizes: Int, runs: [(Text, Attempt)]) -> Text {
+  var summary = "{board} final:", winners = Set<Int>()
+  for score in reverse 1..4 {
+    for (id, run) in runs {
+      if run.score == score
+          and run.is_genuine
+          and winners.size < prizes
+          and winners.add(run.player) {
+        summary += " {id}"
+      }
+    }
+  }
+
+  summary
+}
+
+test "the winners are the same as if every run had been checked" (
+  prizes: Few,
+  helpers: Few,
+  steps: Steps,
+) with scenarios {
+  with_tool(() => {
+    command = "{arguments} --helpers {helpers}"
+    var process = start_command(command), output = "", is_daily_open = true
+    var daily = List<(Text, Attempt)>(), weekly = List<(Text, Attempt)>()
+    process.type_text(open("daily", prizes) + open("weekly", 2))
+    for number, step in steps {
+      wait(1s)
+      match step {
+        :attempt(run) => {
+          id = "r{number}"
+          boards = if run.boards is :both { "daily weekly" } else { run.boards.name }
+          script = "{if run.crashes_first { "crash " } else { "" }}{if run.is_genuine { "genuine" } else { "false" }}"
+          process.type_text(submit(id, "p{run.player}", run.score, boards, script))
+          if run.boards is not :weekly and is_daily_open { daily.push((id, run)) }
+          if run.boards is not :daily { weekly.push((id, run)) }
+        }
+        :close_daily => {
+          process.type_text(close("daily"))
+          is_daily_open = false
+        }
+        :pause => wait(15s)
+        :power_cut => {
+          power_loss()
+          output += process.stdout()
+          process = start_command(command)
+        }
+      }
+    }
+
+    process.type_text(close("daily") + close("weekly"))
+    process.close_input()
+    expect process.wait_for_exit(1h) == 0
+
+    published = standings_in(output + process.stdout())
+    expect Set.of(published.filter(line => line.contains("final"))) == Set.of([
+      final_if_all_were_checked("daily", prizes, daily),
+      final_if_all_were_checked("weekly", 2, weekly),
+    ])
+
+    // Each run that was checked had been shown in a prize position.
+    for id in Replays.runs().words() { expect published.any(line => line.contains(" {id}?")) }
+  })
+}

@@ -2,7 +2,8 @@
 import backoff
 import ./ranking { Run }
 
-pub type HelperCount = Size where it >= 1
+// Each helper is a process, so the upper limit only catches a slip on the command line.
+pub type HelperCount = Int where 1 <= it <= 10_000
 
 // An unchecked run in a prize position. A run may be listed once for each of its boards.
 pub data Need { run: Frozen<Run>, is_board_closed: Bool }

@@ -58,6 +58,14 @@ pub fn Contest.apply(edit self, change: Change) -> Effect {
   claim @verdicts.include(old @verdicts)
   claim every name, was in old @boards { @boards.get(name) is some(now) and keeps(was, now) }
 
+  // A run only gets onto a board by being submitted to it.
+  claim every name, now in @boards {
+    every entry in now.entries() {
+      ((old @boards).get(name) is some(was) and was.entries().has(entry))
+        or (change is :submit(sent) and sent.run == entry.run.value and sent.boards.has(name))
+    }
+  }
+
   match change {
     :open(name, prizes) => @open(name, prizes)
     :submit(submission) => @submit(submission)

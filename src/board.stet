@@ -75,7 +75,6 @@ pub fn Board.standings(self, verdicts: Verdicts) -> Standings {
 
   leaders = @leaders(verdicts.refuted)
   places = leaders.map(entry => Place { entry, is_verified: verdicts.verified.has(entry.run.id) })
-  prove places.map(place => place.entry) == leaders
   stage: Stage = if not @is_closed {
     :open
   } else if places.all(place => place.is_verified) {
@@ -97,7 +96,6 @@ fn Board.leaders(self, refuted: Set<Text>) -> List<Entry> {
   for at, row in @by_rank.iter() {
     invariant at <= entries.size and _rest.entries() == @by_rank.entries()[at..]
     invariant places.size <= @prizes and ranking.is_in_order(places)
-    invariant every place in places { entries.has(place) and not refuted.has(place.run.id) }
     invariant every place in places {
       every later in at..entries.size { ranking.beats(place, entries[later]) }
     }

@@ -203,6 +203,7 @@ pub proof fn final_standings_stay(was: Board, earlier: Verdicts, now: Board, lat
   before = was.standings(earlier)
   after = now.standings(later)
   if before.stage == :final {
+    // The later verdicts are one of the ways that checking could have turned out.
     prove earlier.allow(later.refuted)
     ranking.ranking_is_unique(
       before.entries(),

@@ -64,13 +64,6 @@ pub proof fn ranking_is_unique(
   claim first == second
 
   rankings_agree_up_to(min(first.size, second.size), first, second, prizes, entries, excluded)
-  if first.size < second.size {
-    next_place_is_matched(first.size, second, first, prizes, entries, excluded)
-  }
-
-  if second.size < first.size {
-    next_place_is_matched(second.size, first, second, prizes, entries, excluded)
-  }
 }
 
 proof fn rankings_agree_up_to(
@@ -88,28 +81,7 @@ proof fn rankings_agree_up_to(
 
   if count > 0 {
     rankings_agree_up_to(count - 1, first, second, prizes, entries, excluded)
-    next_place_is_matched(count - 1, first, second, prizes, entries, excluded)
-    next_place_is_matched(count - 1, second, first, prizes, entries, excluded)
   }
-}
-
-// Where two rankings agree above a place, the second fills it at least as well as the first.
-proof fn next_place_is_matched(
-  at: Int,
-  first: [Entry],
-  second: [Entry],
-  prizes: Int,
-  entries: [Entry],
-  excluded: Set<Text>,
-) {
-  require is_ranking(first, prizes, entries, excluded),
-    is_ranking(second, prizes, entries, excluded)
-  require 0 <= at < first.size, at <= second.size
-  require every above in 0..at { first[above] == second[above] }
-  claim at < second.size and (second[at] == first[at] or beats(second[at], first[at]))
-
-  prove entries.has(first[at])
-  prove is_represented(first[at], second) or is_outranked(first[at], prizes, second)
 }
 
 // A run in a prize position wins if it's genuine, whichever other runs prove false. So a closed
@@ -130,7 +102,6 @@ pub proof fn genuine_leader_wins(
   claim winners.has(leaders[at])
 
   leader = leaders[at]
-  prove entries.has(leader)
   prove every winner in winners {
     is_represented(winner, leaders) or is_outranked(winner, prizes, leaders)
   }

@@ -53,12 +53,16 @@ pub fn Schedule.is_stuck(self, need: Need) -> Bool {
 }
 
 pub fn Schedule.finish(edit self, run: Str) {
+  claim every id: Text { @running.has(id) == ((old @running).has(id) and id != run) }
+
   @running.swap_remove(run)
   @tickets.swap_remove(run)
 }
 
 // Frees the helper, and holds the run back for longer after each crash.
 pub fn Schedule.retry_later(edit self, run: Str, now: MonotonicTime) {
+  claim every id: Text { @running.has(id) == ((old @running).has(id) and id != run) }
+
   @running.swap_remove(run)
   edit ticket = @tickets[run]
   ticket.crashes += 1

@@ -44,7 +44,38 @@ pub type Contest {
 
 pub fn Contest.new() -> Contest { Contest {} }
 
+// The change has been made, so making it again is a repeat.
+pub spec fn Contest.reflects(self, change: Change) -> Bool {
+  match change {
+    :open(name, prizes) => @boards.get(name) is some(named) and named.prizes == prizes
+    :submit(sent) => @runs.get(sent.run.id) is some(accepted)
+      and accepted.entry.run.value == sent.run
+      and accepted.boards == sent.boards
+    :close(name) => @boards.get(name) is some(named) and named.is_closed
+    :judge(run, _) => @verdicts.has(run)
+  }
+}
+
+// The change is new, and there's no reason to refuse it.
+pub spec fn Contest.is_ready_for(self, change: Change) -> Bool {
+  match change {
+    :open(name, _) => not @boards.has(name)
+    :submit(sent) => not @runs.has(sent.run.id)
+      and (every name in sent.boards { @boards.has(name) })
+      and any name in sent.boards { @is_open(name) }
+    :close(name) => @is_open(name)
+    :judge(run, _) => not @verdicts.has(run)
+  }
+}
+
+pub spec fn Contest.is_open(self, name: Text) -> Bool {
+  @boards.get(name) is some(named) and not named.is_closed
+}
+
 pub fn Contest.apply(edit self, change: Change) -> Effect {
+  spec is_new = (old self).is_ready_for(change)
+  claim succeeds == (is_new or (old self).reflects(change))
+  claim if succeeds { (result == :changed) == is_new and @reflects(change) }
   claim if fails { identical(self, old self) }
   claim if succeeds and result == :repeat { identical(self, old self) }
   claim every run in @verdicts.verified {
@@ -55,8 +86,35 @@ pub fn Contest.apply(edit self, change: Change) -> Effect {
     (old @verdicts).refuted.has(run) or change == :judge(run, :invalid)
   }
 
+  claim if is_new and change is :judge(run, verdict) {
+    if verdict == :valid { @verdicts.verified.has(run) } else { @verdicts.refuted.has(run) }
+  }
+
+  // Nothing is ever undone, so a line that was accepted can be sent again at any time.
+  claim every earlier: Change {
+    if (old self).reflects(earlier) { @reflects(earlier) }
+  }
+
   claim @verdicts.include(old @verdicts)
   claim every name, was in old @boards { @boards.get(name) is some(now) and keeps(was, now) }
+
+  // A board only appears by being opened, and only closes by being closed.
+  claim every name, now in @boards {
+    ((old @boards).has(name) or change == :open(name, now.prizes))
+      and if now.is_closed { (old self).reflects(:close(name)) or change == :close(name) }
+  }
+
+  // A new run counts on each open board that it names, and comes after all the runs there.
+  claim if is_new and change is :submit(sent) {
+    entry = Entry { number: (old @runs).size, run: Frozen.of(sent.run) }
+    every name, was in old @boards {
+      if sent.boards.has(name) and not was.is_closed {
+        @boards.get(name) is some(now)
+          and gains(was, now, entry)
+          and every other in was.entries() { other.number < entry.number }
+      }
+    }
+  }
 
   // A run only gets onto a board by being submitted to it.
   claim every name, now in @boards {

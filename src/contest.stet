@@ -15,7 +15,12 @@ pub type Change =
 // A change that was made before is a repeat. It's harmless, so a sender can retry after a crash.
 pub type Effect = changed | repeat
 
-pub type Refusal = unknown_board(Text) | other_prizes(Prizes) | id_taken | no_open_board
+pub type Refusal =
+  | unknown_board(Text)
+  | other_prizes(Prizes)
+  | id_taken
+  | no_open_board
+  | unknown_run(Text)
 
 Refusal is Shown {
   fn text(self) -> Text {
@@ -25,6 +30,7 @@ Refusal is Shown {
         "the board already exists, with {prizes.with_noun("prize", "prizes")}"
       :id_taken => "a different submission has this run's id"
       :no_open_board => "the run names no board that's still open"
+      :unknown_run(id) => "there's no run with the id {id}"
     }
   }
 }
@@ -41,8 +47,27 @@ pub type Contest {
   claim every _, each in @boards {
     every entry in each.entries() { entry.number < @runs.size }
   }
+  // Verdicts go by id, so an id has to mean the same run on every board.
+  claim every name, each in @boards {
+    every entry in each.entries() {
+      @runs.get(entry.run.id) is some(accepted)
+        and accepted.entry == entry
+        and accepted.boards.has(name)
+    }
+  }
+  // No verdict lies in wait for a run that has yet to be submitted.
+  claim every id: Text {
+    if @verdicts.has(id) { @runs.has(id) }
+  }
+  claim every _, accepted in @runs {
+    every name in accepted.boards { @boards.has(name) }
+  }
 
-pub fn Contest.new() -> Contest { Contest {} }
+pub fn Contest.new() -> Contest {
+  claim result.boards.is_empty()
+
+  Contest {}
+}
 
 // The change has been made, so making it again is a repeat.
 pub spec fn Contest.reflects(self, change: Change) -> Bool {
@@ -64,7 +89,7 @@ pub spec fn Contest.is_ready_for(self, change: Change) -> Bool {
       and (every name in sent.boards { @boards.has(name) })
       and any name in sent.boards { @is_open(name) }
     :close(name) => @is_open(name)
-    :judge(run, _) => not @verdicts.has(run)
+    :judge(run, _) => @runs.has(run) and not @verdicts.has(run)
   }
 }
 
@@ -228,6 +253,7 @@ fn Contest.close(edit self, name: Text) -> Effect {
 }
 
 fn Contest.judge(edit self, run: Text, verdict: Verdict) -> Effect {
+  if not @runs.has(run) { fail Refusal.unknown_run(run) }
   if @verdicts.has(run) { return :repeat }
   @verdicts.record(run, verdict)
   :changed

@@ -67,3 +67,11 @@ test "a board that's named twice has the run once" {
   _ = contest.apply(submission("a", "Lan", 5, ["weekly", "weekly"]))
   expect contest.leaders_of("weekly") == "a"
 }
+
+test "a verdict that comes before its run is refused, and doesn't count later" {
+  var contest = daily_and_weekly()
+  expect contest.apply(:judge("a", :valid)) fails :unknown_run("a")
+  _ = contest.apply(submission("a", "Lan", 5, ["daily"]))
+  _ = contest.apply(:close("daily"))
+  expect contest.standings("daily").stage == :closed
+}

@@ -42,7 +42,7 @@ pub fn Desk.receive_line(edit self, line: [u8]) {
 }
 
 pub fn Desk.receive_verdict(edit self, run: Str, verdict: Verdict) {
-  @apply(:judge(run, verdict)) catch _ { panic("a verdict is never refused") }
+  @apply(:judge(run, verdict)) catch _ { panic("only accepted runs are checked") }
 }
 
 fn Desk.refuse(edit self, reason: Str) { @replies += protocol.refused(@lines_read, reason) }

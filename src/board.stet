@@ -56,15 +56,38 @@ pub data Standings { stage: Stage, places: List<Place> }
 
 pub spec fn Standings.entries(self) -> [Entry] { @places.map(place => place.entry) }
 
-pub fn Board.standings(self, verdicts: Verdicts) -> Standings {
-  claim ranking.is_ranking(result.entries(), @prizes, @entries(), verdicts.refuted)
-  claim every place in result.places {
-    place.is_verified == verdicts.verified.has(place.entry.run.id)
-  }
+// `shown` has the board's prize positions, says which are verified, and gives the right stage.
+pub spec fn Board.has_standings(self, verdicts: Verdicts, shown: Standings) -> Bool {
+  ranking.is_ranking(shown.entries(), @prizes, @entries(), verdicts.refuted)
+    and (every place in shown.places {
+      place.is_verified == verdicts.verified.has(place.entry.run.id)
+    })
+    and (shown.stage == :open) == not @is_closed
+    and (shown.stage == :final)
+      == (@is_closed and every place in shown.places { place.is_verified })
+}
 
-  claim (result.stage == :open) == not @is_closed
-  claim (result.stage == :final)
-    == (@is_closed and every place in result.places { place.is_verified })
+// So standings that were worked out earlier, and still fit, are the ones that we'd work out now.
+pub proof fn Board.standings_are_unique(
+  self,
+  verdicts: Verdicts,
+  first: Standings,
+  second: Standings,
+) {
+  require @has_standings(verdicts, first), @has_standings(verdicts, second)
+  claim first == second
+
+  ranking.ranking_is_unique(
+    first.entries(),
+    second.entries(),
+    @prizes,
+    @entries(),
+    verdicts.refuted,
+  )
+}
+
+pub fn Board.standings(self, verdicts: Verdicts) -> Standings {
+  claim @has_standings(verdicts, result)
 
   // Whatever checking every other run would find, the winners would be these.
   claim every false_runs: Set<Text> {

@@ -149,6 +149,12 @@ pub fn Contest.apply(edit self, change: Change) -> Effect {
     }
   }
 
+  claim every name: Text, shown: Standings {
+    if (old self).has_standings(name, shown) and not @may_affect(change, name) {
+      @has_standings(name, shown)
+    }
+  }
+
   match change {
     :open(name, prizes) => @open(name, prizes)
     :submit(submission) => @submit(submission)
@@ -259,7 +265,16 @@ fn Contest.judge(edit self, run: Text, verdict: Verdict) -> Effect {
   :changed
 }
 
-pub fn Contest.standings(self, name: Str) -> Standings { @boards[name].standings(@verdicts) }
+pub spec fn Contest.has_standings(self, name: Text, shown: Standings) -> Bool {
+  opaque
+  @boards.get(name) is some(named) and named.has_standings(@verdicts, shown)
+}
+
+pub fn Contest.standings(self, name: Str) -> Standings {
+  claim @has_standings(name, result)
+
+  @boards[name].standings(@verdicts)
+}
 
 // Returns the boards that an accepted run named and doesn't count on, since they had closed.
 pub fn Contest.boards_missed_by(self, run: Str) -> List<Text> {
@@ -267,8 +282,19 @@ pub fn Contest.boards_missed_by(self, run: Str) -> List<Text> {
   accepted.boards.filter(name => not @boards[name].has(accepted.entry))
 }
 
+// `apply` proves that a change leaves the standings of every other board as they were.
+pub spec fn Contest.may_affect(self, change: Change, name: Text) -> Bool {
+  match change {
+    :open(named, _) | :close(named) => named == name
+    :submit(sent) => sent.boards.has(name)
+    :judge(run, _) => @runs.get(run) is some(accepted) and accepted.boards.has(name)
+  }
+}
+
 // Returns the boards whose standings may be different after this change has been applied.
 pub fn Contest.boards_affected_by(self, change: Change) -> List<Text> {
+  claim every name: Text { result.has(name) == @may_affect(change, name) }
+
   match change {
     :open(name, _) | :close(name) => [name]
     :submit(submission) => submission.boards

@@ -6,18 +6,30 @@ import ./schedule { Need }
 import ./verdicts { Verdict }
 
 pub type Desk {
-  contest: Contest,
+  pub readonly contest: Contest,
   lines_read: Int = 0,
   // Each board's standings, as of the last report.
-  published: Map<Text, Standings> = Map(),
+  pub readonly published: Map<Text, Standings> = Map(),
   // The rest is what has happened since then.
   affected_boards: Set<Text>,
   changes: List<Change> = [],
   replies: Text = "",
 }
+  // No change goes unnoticed: if a board's standings are out of date, the next report looks at it.
+  claim every name, _ in @contest.boards { @affected_boards.has(name) or @is_published(name) }
+  claim every name, _ in @published { @contest.boards.has(name) }
 
 // `text` tells the world about `changes`, so they have to be saved before it's written.
 pub data Report { changes: List<Change>, text: Text }
+
+spec fn Desk.is_published(self, name: Text) -> Bool {
+  @published.get(name) is some(shown) and @contest.has_standings(name, shown)
+}
+
+// The standings last published for each board are its present ones.
+pub spec fn Desk.is_up_to_date(self) -> Bool {
+  every name, _ in @contest.boards { @is_published(name) }
+}
 
 // The first report has every board, since the last run may have been killed before it could tell.
 pub fn Desk.new(take restored: Contest) -> Desk {
@@ -55,15 +67,45 @@ fn Desk.apply(edit self, change: Change) {
 
 // The text has the replies since the last report, and then the standings that have changed.
 pub fn Desk.take_report(edit self) -> Report {
+  claim @is_up_to_date() and identical(@contest, old @contest)
+
   var text = replace(edit @replies, "")
-  for name in replace(edit @affected_boards, Set()) {
-    current = @contest.standings(name)
-    if @published.get(name) == current { continue }
+  changed = @changed_standings()
+  for name, current in changed {
+    invariant every other: Text {
+      @published.get(other)
+        == if changed.has(other) and not _rest.has(other) {
+          changed.get(other)
+        } else {
+          (old @published).get(other)
+        }
+    }
+
     text += protocol.standings(name, current)
     @published[name] = current
   }
 
+  @affected_boards = Set()
   Report { changes: replace(edit @changes, []), text }
+}
+
+fn Desk.changed_standings(self) -> Map<Text, Standings> {
+  claim every name, _ in @contest.boards { result.has(name) or @is_published(name) }
+  claim every name, shown in result {
+    @contest.has_standings(name, shown) and @published.get(name) != shown
+  }
+
+  var changed = Map<Text, Standings>()
+  for name in @affected_boards {
+    invariant every other in @affected_boards {
+      _rest.has(other) or changed.has(other) or @is_published(other)
+    }
+
+    current = @contest.standings(name)
+    if @published.get(name) != current { changed[name] = current }
+  }
+
+  changed
 }
 
 // Returns the unchecked runs in the last report's prize positions. No other run is worth a check,

@@ -1,7 +1,7 @@
 // One leaderboard. It keeps every run that was entered, so a player's lesser runs are still there
 // when a better one proves false.
 import sorted
-import ./ranking { Entry }
+import ./ranking { Entry, Run }
 import ./verdicts { Verdicts }
 
 pub type Prizes = Int where it >= 1
@@ -55,6 +55,10 @@ pub data Place { entry: Entry, is_verified: Bool }
 pub data Standings { stage: Stage, places: List<Place> }
 
 pub spec fn Standings.entries(self) -> [Entry] { @places.map(place => place.entry) }
+
+pub spec fn Standings.has_unverified(self, run: Run) -> Bool {
+  any place in @places { place.entry.run.value == run and not place.is_verified }
+}
 
 // `shown` has the board's prize positions, says which are verified, and gives the right stage.
 pub spec fn Board.has_standings(self, verdicts: Verdicts, shown: Standings) -> Bool {

@@ -1,5 +1,4 @@
 import sim
-import ./ranking { Run }
 
 // Each run is a player and a score. Its id is "r" and its position in the list.
 fn board_of(prizes: Prizes, runs: [(Str, Int)]) -> Board {

@@ -270,6 +270,27 @@ pub spec fn Contest.has_standings(self, name: Text, shown: Standings) -> Bool {
   @boards.get(name) is some(named) and named.has_standings(@verdicts, shown)
 }
 
+// The run is in a prize position on that board, and has no verdict.
+pub spec fn Contest.needs_check(self, run: Run, name: Text) -> Bool {
+  opaque
+  any shown: Standings {
+    @has_standings(name, shown)
+      and not @verdicts.has(run.id)
+      and any place in shown.places { place.entry.run.value == run }
+  }
+}
+
+pub proof fn Contest.standings_tell_what_needs_a_check(self, name: Text, shown: Standings) {
+  require @has_standings(name, shown)
+  claim every run: Run { @needs_check(run, name) == shown.has_unverified(run) }
+
+  prove every other: Standings {
+    if @has_standings(name, other) { other == shown }
+  } by {
+    @boards[name].standings_are_unique(@verdicts, other, shown)
+  }
+}
+
 pub fn Contest.standings(self, name: Str) -> Standings {
   claim @has_standings(name, result)
 

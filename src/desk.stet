@@ -2,6 +2,7 @@
 import ./board { Standings }
 import ./contest { Change, Contest }
 import ./protocol
+import ./ranking { Run }
 import ./schedule { Need }
 import ./verdicts { Verdict }
 
@@ -111,8 +112,55 @@ fn Desk.changed_standings(self) -> Map<Text, Standings> {
 // Returns the unchecked runs in the last report's prize positions. No other run is worth a check,
 // since it can only win if one of these proves false.
 pub fn Desk.needs(self) -> List<Need> {
+  proved require @is_up_to_date()
+  claim every need in result {
+    any name, each in @contest.boards {
+      @contest.needs_check(need.run.value, name) and need.is_board_closed == each.is_closed
+    }
+  }
+
+  claim every name, each in @contest.boards {
+    every run: Run {
+      if @contest.needs_check(run, name) {
+        any need in result {
+          need.run.value == run and need.is_board_closed == each.is_closed
+        }
+      }
+    }
+  }
+
+  prove every name, shown in @published {
+    @contest.has_standings(name, shown)
+      and (shown.stage == :open) == not @contest.boards[name].is_closed
+      and (shown.stage != :final or every place in shown.places { place.is_verified })
+  }
+
+  prove every name, shown in @published {
+    every run: Run { @contest.needs_check(run, name) == shown.has_unverified(run) }
+  } by {
+    @contest.standings_tell_what_needs_a_check(name, shown)
+  }
+
+  unverified_places(@published)
+}
+
+fn unverified_places(published: Map<Text, Standings>) -> List<Need> {
+  claim every need in result {
+    any _, shown in published {
+      shown.has_unverified(need.run.value) and need.is_board_closed == (shown.stage == :closed)
+    }
+  }
+
+  claim every _, shown in published {
+    every place in shown.places {
+      place.is_verified
+        or shown.stage == :final
+        or result.has(Need { run: place.entry.run, is_board_closed: shown.stage == :closed })
+    }
+  }
+
   var needs = List<Need>()
-  for _, standings in @published {
+  for _, standings in published {
     if standings.stage is :final { continue }
     for place in standings.places {
       if place.is_verified { continue }

@@ -280,6 +280,10 @@ pub spec fn Contest.needs_check(self, run: Run, name: Text) -> Bool {
   }
 }
 
+pub spec fn Contest.is_worth_checking(self, run: Run) -> Bool {
+  any name, _ in @boards { @needs_check(run, name) }
+}
+
 pub proof fn Contest.standings_tell_what_needs_a_check(self, name: Text, shown: Standings) {
   require @has_standings(name, shown)
   claim every run: Run { @needs_check(run, name) == shown.has_unverified(run) }

@@ -24,6 +24,13 @@ Options is cli.Cli {
 }
 
 fn main() -> u8 {
+  // Exit code 0 means that no run in a prize position is left unchecked.
+  claim every worker.run returned stuck {
+    result == if stuck.is_empty() { 0 } else { 3 }
+  }
+
+  claim if worker.run failed _ { result == 1 }
+
   options = cli.read<Options>("scores") catch e { return cli.report(e) }
   checker = Checker { program: options.checker, timeout: options.timeout }
   stuck = worker.run(options.state.path(), checker, options.helpers) catch e {

@@ -26,6 +26,12 @@ pub type Schedule {
 
 pub fn Schedule.new(helpers: HelperCount) -> Schedule { Schedule { helpers } }
 
+// The run isn't being checked, and isn't held back after a crash.
+spec fn Schedule.is_waiting(self, need: Need, now: MonotonicTime) -> Bool {
+  not @running.has(need.run.id)
+    and if @tickets.get(need.run.id) is some(ticket) { ticket.ready_at <= now }
+}
+
 // Returns a run to check now, if a helper is free. Closed boards go first, since their prizes are
 // waiting, and otherwise the run that has been ready for longest.
 pub fn Schedule.start_next(edit self, needs: [Need], now: MonotonicTime) -> Frozen<Run>? {
@@ -33,7 +39,14 @@ pub fn Schedule.start_next(edit self, needs: [Need], now: MonotonicTime) -> Froz
     needs.any(need => need.run == run) and not (old @running).has(run.id) and @running.has(run.id)
   }
 
+  // No helper is left idle while a run is waiting for one.
+  claim (result is none)
+    == (old @running.size == @helpers
+      or every need in needs { not (old self).is_waiting(need, now) })
+
   for need in needs {
+    invariant every other in needs { @is_waiting(other, now) == (old self).is_waiting(other, now) }
+
     _ = @tickets.get_or_insert(need.run.id, Ticket { ready_at: now })
   }
 
@@ -42,6 +55,7 @@ pub fn Schedule.start_next(edit self, needs: [Need], now: MonotonicTime) -> Froz
   ready =
     needs.filter(need => not @running.has(need.run.id) and @tickets[need.run.id].ready_at <= now)
   next = try ready.min_by(need => (not @is_urgent(need), @tickets[need.run.id].ready_at))
+  prove needs.has(next) and @is_waiting(next, now)
   @running.add(next.run.id)
   next.run
 }

@@ -31,6 +31,11 @@ fn jobs(take request: queue.Request<Frozen<Run>>) -> queue.Response<Frozen<Run>>
 
 // Works until the input has ended, and all that's left to check is stuck. Returns those runs' ids.
 pub fn run(state_folder: Path, checker: Checker, helpers: HelperCount) -> Set<Text> {
+  claim never uses jobs except [Coordinator.hand_out, run_checks]
+  claim if succeeds {
+    any Coordinator.run returned stuck { identical(stuck, result) }
+  }
+
   (opened, restored) = journal.open(state_folder)
   var coordinator = Coordinator {
     journal: opened,
@@ -51,6 +56,18 @@ pub fn run(state_folder: Path, checker: Checker, helpers: HelperCount) -> Set<Te
 type Coordinator { journal: Journal, desk: Desk, schedule: Schedule, has_input_ended: Bool = false }
 
 fn Coordinator.run(edit self) -> Set<Text> {
+  // It only ends after the input has, and then names all the runs that still need a check.
+  claim if succeeds { @has_input_ended and @desk.is_up_to_date() }
+  claim every run: Run {
+    if succeeds and @desk.contest.is_worth_checking(run) { result.has(run.id) }
+  }
+
+  claim if succeeds {
+    every id in result {
+      any run: Run { run.id == id and @desk.contest.is_worth_checking(run) }
+    }
+  }
+
   loop {
     @publish()
 
@@ -66,6 +83,7 @@ fn Coordinator.run(edit self) -> Set<Text> {
 fn Coordinator.publish(edit self) {
   // Nothing is announced that a crash could take back.
   claim before io.write_stdout(_) { Journal.save returned _ }
+  claim @desk.is_up_to_date()
 
   report = @desk.take_report()
   @journal.save(take report.changes)
@@ -74,10 +92,10 @@ fn Coordinator.publish(edit self) {
 
 // Returns no news if it's time to try a run again.
 fn Coordinator.start_checks_and_wait(edit self, needs: [Need]) -> List<News> {
+  proved require every need in needs { @desk.contest.is_worth_checking(need.run.value) }
+
   now = Clock.monotonic()
-  while @schedule.start_next(needs, now) is some(next) {
-    if not queue.try_put(jobs, next) { panic("the queue has room for each helper's run") }
-  }
+  while @schedule.start_next(needs, now) is some(next) { @hand_out(next) }
 
   pause = @schedule.time_until_retry(needs, now)
   match take tasks.limit_waits(pause, () => queue.pop_many(inbox, inbox_size)) {
@@ -85,6 +103,13 @@ fn Coordinator.start_checks_and_wait(edit self, needs: [Need]) -> List<News> {
     :not_yet => []
     :done => panic("the inbox is never closed")
   }
+}
+
+fn Coordinator.hand_out(self, next: Frozen<Run>) {
+  // No check is spent on a run that has a verdict, or isn't in a prize position at this moment.
+  proved require @desk.contest.is_worth_checking(next.value)
+
+  if not queue.try_put(jobs, next) { panic("the queue has room for each helper's run") }
 }
 
 fn Coordinator.receive(edit self, take news: News) {

@@ -13,13 +13,32 @@ pub type Outcome = judged(Verdict) | crashed(reason: Text)
 
 data Question is Json { run: Text, player: Text, score: Int, replay: Text }
 
+// What came of checking the run with this id. Only `check` makes one, so no other code can make up
+// a verdict, or move one to another run.
+pub type Finding { pub readonly run: Text, pub readonly outcome: Outcome }
+
+spec fn asks_about(input: [u8], run: Run) -> Bool {
+  json.means(input, Question {
+    run: run.id,
+    player: run.player,
+    score: run.score,
+    replay: run.replay,
+  })
+}
+
 // A verdict is one word, so this only stops a checker that has gone wrong from filling memory.
 const max_output_bytes = 1 << 20
 
-pub fn Checker.check(self, run: Run) -> Outcome {
-  claim if result is :judged(verdict) {
+pub fn Checker.check(self, run: Run) -> Finding {
+  // The checker is asked about this run and no other, and its answer is filed under this run's id.
+  claim before exec.run(_, _, _, _, given, _) { given is some(asked) and asks_about(asked, run) }
+  claim result.run == run.id
+  claim if result.outcome is :judged(verdict) {
     last exec.run returned ended and outcome_of(ended) == :judged(verdict)
   }
+
+  // A verdict that the checker gave is never taken for a crash.
+  claim every exec.run returned ended { result.outcome == outcome_of(ended) }
 
   // What players send goes to the checker's input, and never to its command line.
   question = Question { run: run.id, player: run.player, score: run.score, replay: run.replay }
@@ -32,10 +51,10 @@ pub fn Checker.check(self, run: Run) -> Outcome {
   program = @program.setting()
   input = json.encode(question) + "\n"
   ended = exec.run("{program}", options, @timeout, max_output_bytes, input.bytes) catch e {
-    return :crashed("{e}")
+    return Finding { run: run.id, outcome: :crashed("{e}") }
   }
 
-  outcome_of(ended)
+  Finding { run: run.id, outcome: outcome_of(ended) }
 }
 
 // No exit code can stand for "invalid", since a program that crashes may exit with any of them.

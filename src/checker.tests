@@ -13,7 +13,7 @@ Arguments is cli.Cli { program as "PROGRAM" }
 fn check_with(script: Script) -> Outcome {
   Exec.register("replay", script)
   checker = Checker { program: cli.read<Arguments>("test").program, timeout: 1m }
-  checker.check(Run { id: "a", player: "Đức", score: 9, replay: "--moves" })
+  checker.check(Run { id: "a", player: "Đức", score: 9, replay: "--moves" }).outcome
 }
 
 fn printing(text: Str, code: Int = 0) -> Script {

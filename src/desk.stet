@@ -39,6 +39,8 @@ pub fn Desk.new(take restored: Contest) -> Desk {
 }
 
 pub fn Desk.receive_line(edit self, line: [u8]) {
+  claim identical(@contest.verdicts, old @contest.verdicts)
+
   @lines_read += 1
   if line.trim().is_empty() { return }
 
@@ -55,6 +57,8 @@ pub fn Desk.receive_line(edit self, line: [u8]) {
 }
 
 pub fn Desk.receive_verdict(edit self, run: Str, verdict: Verdict) {
+  claim @contest.verdicts.are_after(old @contest.verdicts, run, verdict)
+
   @apply(:judge(run, verdict)) catch _ { panic("only accepted runs are checked") }
 }
 

@@ -16,16 +16,19 @@ pub fn Verdicts.new() -> Verdicts {
 
 pub fn Verdicts.has(self, run: Str) -> Bool { @verified.has(run) or @refuted.has(run) }
 
+// These are the `earlier` verdicts, with this one added if it's the first on its run.
+pub spec fn Verdicts.are_after(self, earlier: Verdicts, run: Text, verdict: Verdict) -> Bool {
+  is_first = not earlier.verified.has(run) and not earlier.refuted.has(run)
+  every id: Text {
+    is_added = is_first and id == run
+    @verified.has(id) == (earlier.verified.has(id) or (is_added and verdict == :valid))
+      and @refuted.has(id) == (earlier.refuted.has(id) or (is_added and verdict == :invalid))
+  }
+}
+
 // The first verdict on a run stands for good, since a prize may rest on it.
 pub fn Verdicts.record(edit self, run: Text, verdict: Verdict) {
-  spec is_first = not (old @verified).has(run) and not (old @refuted).has(run)
-  claim every id: Text {
-    @verified.has(id) == ((old @verified).has(id) or (is_first and id == run and verdict == :valid))
-  }
-
-  claim every id: Text {
-    @refuted.has(id) == ((old @refuted).has(id) or (is_first and id == run and verdict == :invalid))
-  }
+  claim @are_after(old self, run, verdict)
 
   if @has(run) { return }
   match verdict {

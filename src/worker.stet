@@ -5,17 +5,13 @@ import queue
 import streams
 import system
 import tasks
-import ./checker { Checker, Outcome }
+import ./checker { Checker, Finding }
 import ./desk { Desk }
 import ./journal { Journal }
 import ./ranking { Run }
 import ./schedule { HelperCount, Need, Schedule }
 
-type News =
-  | lines(List<List<u8>>)
-  | end_of_input
-  | input_failed(io.Error)
-  | checked(run: Text, outcome: Outcome)
+type News = lines(List<List<u8>>) | end_of_input | input_failed(io.Error) | checked(Finding)
 
 // This bounds how far the reader gets ahead, and how much one round of the coordinator takes on.
 const inbox_size = 16
@@ -31,6 +27,8 @@ fn jobs(take request: queue.Request<Frozen<Run>>) -> queue.Response<Frozen<Run>>
 
 // Works until the input has ended, and all that's left to check is stuck. Returns those runs' ids.
 pub fn run(state_folder: Path, checker: Checker, helpers: HelperCount) -> Set<Text> {
+  claim never uses Desk.receive_verdict except [Coordinator.receive]
+  claim never uses programs except [run_checks]
   claim never uses jobs except [Coordinator.hand_out, run_checks]
   claim if succeeds {
     any Coordinator.run returned stuck { identical(stuck, result) }
@@ -114,19 +112,27 @@ fn Coordinator.hand_out(self, next: Frozen<Run>) {
 
 fn Coordinator.receive(edit self, take news: News) {
   // A crash is never taken for a verdict.
-  claim before Desk.receive_verdict(_, run, verdict) { old news == :checked(run, :judged(verdict)) }
+  claim before Desk.receive_verdict(_, run, verdict) {
+    old news is :checked(finding) and finding.run == run and finding.outcome == :judged(verdict)
+  }
+
+  claim if old news is :checked(finding) and finding.outcome is :judged(verdict) {
+    Desk.receive_verdict(_, finding.run, verdict) called
+  }
 
   match news {
     :lines(lines) => for line in lines { @desk.receive_line(line) }
     :end_of_input => @has_input_ended = true
     :input_failed(e) => fail e
-    :checked(id, :judged(verdict)) => {
-      @desk.receive_verdict(id, verdict)
-      @schedule.finish(id)
-    }
-    :checked(id, :crashed(reason)) => {
-      Log.line("scores: no verdict on run {id}: {system.unquoted_line(reason)}")
-      @schedule.retry_later(id, Clock.monotonic())
+    :checked(finding) => match finding.outcome {
+      :judged(verdict) => {
+        @desk.receive_verdict(finding.run, verdict)
+        @schedule.finish(finding.run)
+      }
+      :crashed(reason) => {
+        Log.line("scores: no verdict on run {finding.run}: {system.unquoted_line(reason)}")
+        @schedule.retry_later(finding.run, Clock.monotonic())
+      }
     }
   }
 }
@@ -135,7 +141,11 @@ fn Coordinator.receive(edit self, take news: News) {
 fn send(take news: News) { _ = queue.put(inbox, news) }
 
 fn run_checks(checker: Checker) {
-  while queue.pop(jobs) is :ok(next) { send(:checked(next.id, checker.check(next.value))) }
+  claim before Checker.check(_, run) {
+    last queue.pop<Frozen<Run>> returned job and job is :ok(handed) and handed.value == run
+  }
+
+  while queue.pop(jobs) is :ok(next) { send(:checked(checker.check(next.value))) }
 }
 
 fn forward_input() {

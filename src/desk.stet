@@ -20,8 +20,18 @@ pub type Desk {
   claim every name, _ in @contest.boards { @affected_boards.has(name) or @is_published(name) }
   claim every name, _ in @published { @contest.boards.has(name) }
 
-// `text` tells the world about `changes`, so they have to be saved before it's written.
-pub data Report { changes: List<Change>, text: Text }
+// The replies and standings tell the world about `changes`, so those have to be saved first.
+pub data Report { changes: List<Change>, replies: Text, standings: Map<Text, Standings> }
+
+pub fn Report.text(self) -> Text {
+  claim result
+    == @replies
+      + @standings.entry_list().flat_map(each => protocol.standings(each.key, each.value).bytes)
+
+  var text = @replies
+  for name, shown in @standings { text += protocol.standings(name, shown) }
+  text
+}
 
 spec fn Desk.is_published(self, name: Text) -> Bool {
   @published.get(name) is some(shown) and @contest.has_standings(name, shown)
@@ -70,11 +80,20 @@ fn Desk.apply(edit self, change: Change) {
   @changes.push(change)
 }
 
-// The text has the replies since the last report, and then the standings that have changed.
+// Returns what has happened since the last report.
 pub fn Desk.take_report(edit self) -> Report {
   claim @is_up_to_date() and identical(@contest, old @contest)
+  claim result.replies == old @replies and @replies.is_empty()
 
-  var text = replace(edit @replies, "")
+  // Standings only count as published by being in a report, and only those that have changed are.
+  claim every name: Text {
+    if result.standings.get(name) is some(shown) {
+      @published.get(name) == shown and (old @published).get(name) != shown
+    } else {
+      @published.get(name) == (old @published).get(name)
+    }
+  }
+
   changed = @changed_standings()
   for name, current in changed {
     invariant every other: Text {
@@ -86,12 +105,15 @@ pub fn Desk.take_report(edit self) -> Report {
         }
     }
 
-    text += protocol.standings(name, current)
     @published[name] = current
   }
 
   @affected_boards = Set()
-  Report { changes: replace(edit @changes, []), text }
+  Report {
+    changes: replace(edit @changes, []),
+    replies: replace(edit @replies, ""),
+    standings: changed,
+  }
 }
 
 fn Desk.changed_standings(self) -> Map<Text, Standings> {

@@ -2,7 +2,7 @@ import ./lines { close, open, submit, summarize }
 
 fn Desk.report_after(edit self, input: Str) -> List<Text> {
   for line in input.lines() { @receive_line(line) }
-  summarize(@take_report().text)
+  summarize(@take_report().text())
 }
 
 test "standings are published once for a batch, and only if they've changed" {
@@ -25,7 +25,7 @@ test "a reply says why a line was refused, or which boards a run was late for" {
   _ = desk.report_after(open("daily", 1) + open("weekly", 0) + open("weekly", 1) + close("daily"))
   desk.receive_line(submit("a", "Lan", 5, "daily Huế"))
   desk.receive_line(submit("a", "Lan", 5, "daily weekly"))
-  expect desk.take_report().text.lines()[..2] == [
+  expect desk.take_report().text().lines()[..2] == [
     `{"type":"refused","line":5,"reason":"there's no board named Huế"}`,
     `{"type":"accepted","line":6,"late_for":["daily"]}`,
   ]
@@ -36,5 +36,5 @@ test "a damaged line gets exactly one reply" (position: u8, new_byte: u8) {
   _ = desk.report_after(open("daily", 1))
   line[Int(position) % line.size] = new_byte
   desk.receive_line(line)
-  expect summarize(desk.take_report().text).count(reply => reply.ends_with("ed 2")) == 1
+  expect summarize(desk.take_report().text()).count(reply => reply.ends_with("ed 2")) == 1
 }

@@ -50,7 +50,25 @@ pub fn accepted(line: Int, missed_boards: [Text]) -> Text {
 
 pub fn refused(line: Int, reason: Str) -> Text { Message.refused(Refused { line, reason }).line() }
 
+spec fn BoardStandings.shows(self, board_name: Str, current: Standings) -> Bool {
+  @board == board_name
+    and @stage == current.stage
+    and @places.size == current.places.size
+    and every at, place in current.places {
+      row = @places[at]
+      run = place.entry.run
+      row.player == run.player
+        and row.score == run.score
+        and row.run == run.id
+        and row.verified == place.is_verified
+    }
+}
+
 pub fn standings(board_name: Str, current: Standings) -> Text {
+  claim any written: BoardStandings {
+    json.means(result, Message.standings(written)) and written.shows(board_name, current)
+  }
+
   places = current.places.map(place => {
     run = place.entry.run
     Row { player: run.player, score: run.score, run: run.id, verified: place.is_verified }

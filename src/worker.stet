@@ -28,6 +28,8 @@ fn jobs(take request: queue.Request<Frozen<Run>>) -> queue.Response<Frozen<Run>>
 // Works until the input has ended, and all that's left to check is stuck. Returns those runs' ids.
 pub fn run(state_folder: Path, checker: Checker, helpers: HelperCount) -> Set<Text> {
   claim never uses Desk.receive_verdict except [Coordinator.receive]
+  claim never uses Desk.take_report except [Coordinator.publish]
+  claim never uses Stdout except [Coordinator.publish]
   claim never uses programs except [run_checks]
   claim never uses jobs except [Coordinator.hand_out, run_checks]
   claim if succeeds {
@@ -82,10 +84,16 @@ fn Coordinator.publish(edit self) {
   // Nothing is announced that a crash could take back.
   claim before io.write_stdout(_) { Journal.save returned _ }
   claim @desk.is_up_to_date()
+  claim if succeeds {
+    last Desk.take_report returned report and io.printed() == report.text()
+  }
+
+  claim Desk.take_report.calls.size <= 1
 
   report = @desk.take_report()
+  text = report.text()
   @journal.save(take report.changes)
-  if not report.text.is_empty() { io.write_stdout(report.text) }
+  if not text.is_empty() { io.write_stdout(text) }
 }
 
 // Returns no news if it's time to try a run again.

@@ -163,6 +163,32 @@ pub fn Contest.apply(edit self, change: Change) -> Effect {
   }
 }
 
+// The contest that `apply` would leave, or none if it would refuse. Claims use this, since they
+// can't edit a value.
+pub fn Contest.after(self, change: Change) -> Contest? {
+  var next = copy self
+  _ = next.apply(change) catch _ { return none }
+  next
+}
+
+pub spec fn Contest.after_all(self, changes: [Change]) -> Contest? {
+  last = changes.last() else return self
+  earlier = try @after_all(changes[..changes.size - 1])
+  earlier.after(last)
+}
+
+pub proof fn Contest.accepts_each_prefix(self, changes: [Change]) {
+  require @after_all(changes) is not none
+  claim every count in 0..=changes.size { @after_all(changes[..count]) is not none }
+
+  if changes.size > 0 { @accepts_each_prefix(changes[..changes.size - 1]) }
+}
+
+// Making the `changes` to `start`, in order, gives exactly this contest, down to each run's number.
+pub spec fn Contest.follows_from(self, start: Contest, changes: [Change]) -> Bool {
+  start.after_all(changes) is some(rebuilt) and identical(rebuilt, self)
+}
+
 // A board keeps its prizes and its runs, and once it's closed it stays so, and gains no run.
 pub spec fn keeps(was: Board, now: Board) -> Bool {
   now.prizes == was.prizes

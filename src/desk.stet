@@ -11,11 +11,16 @@ pub type Desk {
   lines_read: Int = 0,
   // Each board's standings, as of the last report.
   pub readonly published: Map<Text, Standings> = Map(),
+  // The contest, as of the last report.
+  pub readonly reported: ProofOnly<Contest>,
   // The rest is what has happened since then.
   affected_boards: Set<Text>,
   changes: List<Change> = [],
   replies: Text = "",
 }
+  // The changes that are waiting to be saved account for all that has happened to the contest.
+  claim @contest.follows_from(@reported, @changes)
+  claim every method except [take_report] { identical(@reported, old @reported) }
   // No change goes unnoticed: if a board's standings are out of date, the next report looks at it.
   claim every name, _ in @contest.boards { @affected_boards.has(name) or @is_published(name) }
   claim every name, _ in @published { @contest.boards.has(name) }
@@ -44,8 +49,10 @@ pub spec fn Desk.is_up_to_date(self) -> Bool {
 
 // The first report has every board, since the last run may have been killed before it could tell.
 pub fn Desk.new(take restored: Contest) -> Desk {
+  claim identical(result.contest, old restored) and identical(result.reported, old restored)
+
   affected_boards = Set.of(restored.boards.keys())
-  Desk { contest: restored, affected_boards }
+  Desk { reported: proof_only(restored), contest: restored, affected_boards }
 }
 
 pub fn Desk.receive_line(edit self, line: [u8]) {
@@ -83,6 +90,7 @@ fn Desk.apply(edit self, change: Change) {
 // Returns what has happened since the last report.
 pub fn Desk.take_report(edit self) -> Report {
   claim @is_up_to_date() and identical(@contest, old @contest)
+  claim @contest.follows_from(old @reported, result.changes) and identical(@reported, @contest)
   claim result.replies == old @replies and @replies.is_empty()
 
   // Standings only count as published by being in a report, and only those that have changed are.
@@ -109,6 +117,7 @@ pub fn Desk.take_report(edit self) -> Report {
   }
 
   @affected_boards = Set()
+  @reported = proof_only(@contest)
   Report {
     changes: replace(edit @changes, []),
     replies: replace(edit @replies, ""),

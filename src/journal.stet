@@ -18,8 +18,30 @@ pub fn open(folder: Path) -> (Journal, Contest) {
 }
 
 fn replay(edit restored: Contest, record: [u8]) -> Bool {
+  // A record takes the contest from where it was to where it was when the record was saved.
+  claim every batch: Batch {
+    if bytes.spells(record, batch) and (old restored).after_all(batch.changes) is some(saved) {
+      result and identical(restored, saved)
+    }
+  }
+
   batch = bytes.try_decode<Batch>(record) else return false
-  for change in batch.changes {
+  spec is_sound = restored.after_all(batch.changes) is not none
+  prove if is_sound {
+    every count in 0..=batch.changes.size { restored.after_all(batch.changes[..count]) is not none }
+  } by {
+    restored.accepts_each_prefix(batch.changes)
+  }
+
+  for at, change in batch.changes {
+    invariant if is_sound { restored.follows_from(old restored, batch.changes[..at]) }
+
+    prove if is_sound {
+      (old restored).after_all(batch.changes[..at + 1]) is some(next)
+        and restored.after(change) is some(same)
+        and identical(next, same)
+    }
+
     _ = restored.apply(change) catch _ { return false }
   }
 
@@ -28,5 +50,14 @@ fn replay(edit restored: Contest, record: [u8]) -> Bool {
 
 // The changes survive a power cut once this returns.
 pub fn Journal.save(edit self, take changes: List<Change>) {
+  claim before wal.BlockingLog.append(_, record) {
+    bytes.spells(record, Batch { changes: old changes })
+  }
+
+  claim if succeeds {
+    wal.BlockingLog.append.calls.size == if (old changes).is_empty() { 0 } else { 1 }
+      and wal.BlockingLog.append never failed
+  }
+
   if not changes.is_empty() { @log.append(bytes.encode(Batch { changes })) }
 }

@@ -29,6 +29,7 @@ fn jobs(take request: queue.Request<Frozen<Run>>) -> queue.Response<Frozen<Run>>
 pub fn run(state_folder: Path, checker: Checker, helpers: HelperCount) -> Set<Text> {
   claim never uses Desk.receive_verdict except [Coordinator.receive]
   claim never uses Desk.take_report except [Coordinator.publish]
+  claim never uses Journal.save except [Coordinator.publish]
   claim never uses Stdout except [Coordinator.publish]
   claim never uses programs except [run_checks]
   claim never uses jobs except [Coordinator.hand_out, run_checks]
@@ -83,6 +84,12 @@ fn Coordinator.run(edit self) -> Set<Text> {
 fn Coordinator.publish(edit self) {
   // Nothing is announced that a crash could take back.
   claim before io.write_stdout(_) { Journal.save returned _ }
+  claim before Journal.save(_, changes) {
+    (old @desk).contest.follows_from(old @desk.reported, changes)
+  }
+
+  claim if succeeds { Journal.save returned _ }
+  claim Journal.save.calls.size <= 1
   claim @desk.is_up_to_date()
   claim if succeeds {
     last Desk.take_report returned report and io.printed() == report.text()

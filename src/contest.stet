@@ -93,13 +93,17 @@ pub spec fn Contest.is_ready_for(self, change: Change) -> Bool {
   }
 }
 
+pub spec fn Contest.accepts(self, change: Change) -> Bool {
+  @is_ready_for(change) or @reflects(change)
+}
+
 pub spec fn Contest.is_open(self, name: Text) -> Bool {
   @boards.get(name) is some(named) and not named.is_closed
 }
 
 pub fn Contest.apply(edit self, change: Change) -> Effect {
   spec is_new = (old self).is_ready_for(change)
-  claim succeeds == (is_new or (old self).reflects(change))
+  claim succeeds == (old self).accepts(change)
   claim if succeeds { (result == :changed) == is_new and @reflects(change) }
   claim if fails { identical(self, old self) }
   claim if succeeds and result == :repeat { identical(self, old self) }

@@ -56,7 +56,25 @@ pub fn Desk.new(take restored: Contest) -> Desk {
 }
 
 pub fn Desk.receive_line(edit self, line: [u8]) {
+  spec is_blank = line.trim().is_empty()
+  claim @lines_read == old @lines_read + 1
   claim identical(@contest.verdicts, old @contest.verdicts)
+  claim if is_blank {
+    identical(@contest, old @contest) and @replies == old @replies
+  }
+
+  // Any other line gets one reply, which says whether its change has been made.
+  claim if not is_blank {
+    if protocol.read_change(line) returns change and (old @contest).accepts(change) {
+      @contest.follows_from(old @contest, [change]) and any missed: List<Text> {
+        @replies == old @replies + protocol.accepted(@lines_read, missed)
+      }
+    } else {
+      identical(@contest, old @contest) and any reason: Text {
+        @replies == old @replies + protocol.refused(@lines_read, reason)
+      }
+    }
+  }
 
   @lines_read += 1
   if line.trim().is_empty() { return }

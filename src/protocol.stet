@@ -13,7 +13,31 @@ data CloseRequest { board: Name }
 
 Request is Json { tag = :member("type") }
 
+spec fn spells_out(line: [u8], request: Request) -> Bool {
+  text = json.unmarked(line)  // A line may begin with a byte-order mark.
+  is_utf8(text) and json.means(text, request)
+}
+
+spec fn Request.asks_for(self, change: Change) -> Bool {
+  match self {
+    :open(request) =>
+      change is :open(name, prizes) and name == request.board and prizes == request.prizes
+    :submit(request) => change is :submit(sent)
+      and sent.run.id == request.run
+      and sent.run.player == request.player
+      and sent.run.score == request.score
+      and sent.run.replay == request.replay
+      and sent.boards == request.boards
+    :close(request) => change is :close(name) and name == request.board
+  }
+}
+
 pub fn read_change(line: [u8]) -> Change {
+  claim succeeds == any request: Request { spells_out(line, request) }
+  claim every request: Request {
+    if spells_out(line, request) { succeeds and request.asks_for(result) }
+  }
+
   // Only a checker gives verdicts, and never the sender of the scores.
   claim if succeeds { result is not :judge(_, _) }
 
@@ -44,11 +68,21 @@ Message is Json { tag = :member("type") }
 fn Message.line(self) -> Text { json.encode(self) + "\n" }
 
 pub fn accepted(line: Int, missed_boards: [Text]) -> Text {
+  claim any written: Accepted {
+    json.means(result, Message.accepted(written))
+      and written.line == line
+      and (written.late_for else []) == missed_boards
+  }
+
   late_for: List<Text>? = if missed_boards.is_empty() { none } else { copy missed_boards }
   Message.accepted(Accepted { line, late_for }).line()
 }
 
-pub fn refused(line: Int, reason: Str) -> Text { Message.refused(Refused { line, reason }).line() }
+pub fn refused(line: Int, reason: Str) -> Text {
+  claim json.means(result, Message.refused(Refused { line, reason }))
+
+  Message.refused(Refused { line, reason }).line()
+}
 
 spec fn BoardStandings.shows(self, board_name: Str, current: Standings) -> Bool {
   @board == board_name

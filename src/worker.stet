@@ -131,6 +131,7 @@ fn Coordinator.receive(edit self, take news: News) {
     old news is :checked(finding) and finding.run == run and finding.outcome == :judged(verdict)
   }
 
+  claim if old news is :lines(lines) { Desk.receive_line.calls.size == lines.size }
   claim if old news is :checked(finding) and finding.outcome is :judged(verdict) {
     Desk.receive_verdict(_, finding.run, verdict) called
   }

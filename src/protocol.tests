@@ -38,3 +38,9 @@ test "each kind of line is written" {
   expect accepted(2, ["daily"]) == `{"type":"accepted","line":2,"late_for":["daily"]}` + "\n"
   expect refused(3, "no") == `{"type":"refused","line":3,"reason":"no"}` + "\n"
 }
+
+test "an id with half a surrogate pair is refused, so that two ids never read alike" {
+  id = each(`"a"`, `"Đức"`, `"Huế"`)
+  expect read_change(submit_line.replace(id, each(`"\ud800"`, `"\ud801"`))) fails json.Error { .. }
+  expect read_change(submit_line.replace(id, `"\ud83d\ude00"`)) is :submit(_)
+}

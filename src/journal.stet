@@ -1,5 +1,6 @@
 // Keeps every change on disk, so that a restart loses no run and repeats no finished check.
 import bytes { Bytes }
+import error
 import server/wal
 import ./contest { Change, Contest }
 
@@ -12,8 +13,17 @@ pub type Journal { log: wal.BlockingLog }
 
 // Also returns the contest as the last run left it. Fails if another worker has the folder.
 pub fn open(folder: Path) -> (Journal, Contest) {
+  claim if succeeds { wal.BlockingLog.is_ok returned true }
+
   var restored = Contest.new()
   log = wal.open_blocking(folder, "journal", record => replay(edit restored, record))
+
+  // A record whose sync failed in the last run may still read back. The log secures it by making a
+  // copy, and without room for that, we'd announce changes that a power cut could take back.
+  if not log.is_ok() {
+    fail error.other("the journal can't be recovered until the disk has room")
+  }
+
   (Journal { log }, restored)
 }
 

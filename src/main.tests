@@ -3,7 +3,7 @@ import io
 import json
 import tasks
 import server/scenarios {
-  becomes_true, power_loss, run_command, set_disk_fault, start_command, wait,
+  becomes_true, main_host, power_loss, run_command, set_disk_fault, start_command, wait,
 }
 import ./lines { close, open, submit, summarize }
 
@@ -207,6 +207,35 @@ test "a run that can't be saved isn't accepted" with scenarios {
     expect process.wait_for_exit(1m) == 1
     expect summarize(process.stdout()) == ["accepted 1", "daily open:"]
     set_disk_fault(:ok)
+  })
+}
+
+test "a restart on a full disk accepts nothing that a power cut could take back" with scenarios {
+  with_tool(() => {
+    // The run is long enough to need new blocks of the disk, which a failed sync loses for good.
+    line = submit("a", "Lan", 9, "daily", "genuine ".repeat(2000))
+    first = start_command(arguments)
+    first.type_text(open("daily", 1))
+    wait(1s)
+
+    // It's written, but its sync fails, and so does every attempt to remove it again.
+    main_host().edit_disk((edit disk) => {
+      disk.failing_syncs = 1
+      disk.failing_changes = [2] + List.filled(20, 0)
+    })
+
+    first.type_text(line)
+    expect first.wait_for_exit(1m) == 1
+    main_host().edit_disk((edit disk) => disk.failing_changes = [])
+
+    set_disk_fault(:full)
+    retry = run_command(arguments, input: line)
+    expect retry.exit_code == 1 and retry.stdout == ""
+
+    power_loss()
+    set_disk_fault(:ok)
+    expect summarize(run_command(arguments, input: line).stdout)
+      == ["daily open:", "accepted 1", "daily open: a?", "daily open: a"]
   })
 }
 

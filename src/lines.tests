@@ -1,5 +1,5 @@
 // Builds the lines that tests send and expect.
-import json
+import json { Json }
 
 pub fn open(board: Str, prizes: Int) -> Text {
   "\{\"type\":\"open\",\"board\":\"{board}\",\"prizes\":{prizes}}\n"
@@ -14,15 +14,23 @@ pub fn submit(run: Str, player: Str, score: Int, boards: Str, replay: Str = "gen
     + "\"boards\":[{names}],\"replay\":\"{replay}\"}\n"
 }
 
+// A kill may cut the last line of output short.
+pub fn whole_lines(output: Str) -> Str { output[..(output.find_last('\n') else 0)] }
+
 // Shortens each line of output, as in "accepted 3" or "daily closed: a b?", where b is unchecked.
 pub fn summarize(output: Str) -> List<Text> {
   output.lines().map(line => summarize_line(line) catch e { panic("can't read {line}: {e}") })
 }
 
+data Reply is Json { line: Int, late_for: List<Text> = [] }
+
 fn summarize_line(line: Str) -> Text {
   message = json.parse(line)
   kind = message.at("type").text()
-  if kind != "standings" { return "{kind} {message.at("line").int()}" }
+  if kind != "standings" {
+    reply = json.decode<Reply>(line)
+    return "{kind} {reply.line}{reply.late_for.map(board => " late for {board}").join("")}"
+  }
 
   var summary = "{message.at("board").text()} {message.at("stage").text()}:"
   for place in message.at("places").items() {

@@ -3,9 +3,11 @@ import io
 import json
 import tasks
 import server/scenarios {
-  becomes_true, main_host, power_loss, run_command, set_disk_fault, start_command, wait,
+  HostProcess, becomes_true, main_host, power_loss, run_command, set_disk_fault, start_command,
+  wait,
 }
-import ./lines { close, open, submit, summarize }
+import ./lines { close, open, submit, summarize, whole_lines }
+import ./story { BoardName, Exchange, Few, Model, Story }
 
 shared port Replays = ReplayLog { begin, end, runs, most_at_once }
 
@@ -185,8 +187,8 @@ test "whatever fails, no accepted run is lost and the winners are the same" with
     first = simulate(() => run_command(arguments, input: requests.join("")))
     power_loss()
 
-    // A kill may cut the last line short. The sender sends again what wasn't accepted.
-    heard = summarize(first.stdout[..(first.stdout.find_last('\n') else 0)])
+    // The sender sends again what wasn't accepted.
+    heard = summarize(whole_lines(first.stdout))
     accepted = heard.count(line => line.starts_with("accepted"))
     second = run_command(arguments, input: requests[accepted..].join(""))
     expect second.exit_code == 0 and standings_in(second.stdout).last() == "daily final: b c"
@@ -248,73 +250,95 @@ test "a second worker can't use the same folder" with scenarios {
   })
 }
 
-// The ranges are narrow so that players repeat and scores tie.
-type Few = Int where 1 <= it <= 3
-type Boards = daily | weekly | both
-data Attempt { player: Few, score: Few, boards: Boards, is_genuine: Bool, crashes_first: Bool }
-type Step = attempt(Attempt) | close_daily | pause | power_cut
-type Steps = List<Step> where it.size <= 24
+// The game's server. After a crash it does as README.md says, and sends again what got no reply.
+type Sender {
+  command: Text,
+  process: HostProcess,
+  sent: List<Exchange> = [],           // what this process has been sent
+  earlier_standings: List<Text> = [],  // what the processes before it printed
+}
 
-// The spec's winners: check every run, and keep each player's first in order of score.
-fn final_if_all_were_checked(board: Str, prizes: Int, runs: [(Text, Attempt)]) -> Text {
-  var summary = "{board} final:", winners = Set<Int>()
-  for score in reverse 1..4 {
-    for (id, run) in runs {
-      if run.score == score
-          and run.is_genuine
-          and winners.size < prizes
-          and winners.add(run.player) {
-        summary += " {id}"
-      }
-    }
+fn Sender.new(command: Text) -> Sender { Sender { process: start_command(command), command } }
+
+fn Sender.send(edit self, exchange: Exchange) {
+  @process.type_text(exchange.line)
+  @sent.push(exchange)
+}
+
+fn Sender.standings(self) -> List<Text> {
+  @earlier_standings + standings_in(whole_lines(@process.stdout()))
+}
+
+// Checks the replies so far, and returns the lines that have yet to get one.
+fn Sender.unanswered(self) -> List<Exchange> {
+  replies = summarize(whole_lines(@process.stdout())).filter(line => not line.contains(":"))
+  for at, reply in replies { expect reply.replace(" {at + 1}", "") == @sent[at].reply }
+  copy @sent[replies.size..]
+}
+
+fn Sender.restart(edit self) {
+  unanswered = @unanswered()
+  self = Sender { ..Sender.new(@command), earlier_standings: @standings() }
+  for exchange in unanswered { @send(exchange) }
+}
+
+// Once the checks are done, each line has its reply and each board shows its true leaders.
+fn Sender.expect_settled(self, model: Model) {
+  expect @unanswered().is_empty()
+  printed = standings_in(@process.stdout())
+  for name in BoardName.all {
+    expect printed.last_where(line => line.starts_with(name.name)) == model.standings(name)
   }
-
-  summary
 }
 
 test "the winners are the same as if every run had been checked" (
-  prizes: Few,
+  prizes: [Few; 3],
   helpers: Few,
-  steps: Steps,
+  story: Story,
 ) with scenarios {
   with_tool(() => {
-    command = "{arguments} --helpers {helpers}"
-    var process = start_command(command), output = "", is_daily_open = true
-    var daily = List<(Text, Attempt)>(), weekly = List<(Text, Attempt)>()
-    process.type_text(open("daily", prizes) + open("weekly", 2))
-    for number, step in steps {
-      wait(1s)
-      match step {
-        :attempt(run) => {
-          id = "r{number}"
-          boards = if run.boards is :both { "daily weekly" } else { run.boards.name }
-          script = "{if run.crashes_first { "crash " } else { "" }}{if run.is_genuine { "genuine" } else { "false" }}"
-          process.type_text(submit(id, "p{run.player}", run.score, boards, script))
-          if run.boards is not :weekly and is_daily_open { daily.push((id, run)) }
-          if run.boards is not :daily { weekly.push((id, run)) }
+    set_disk_fault(:slow(4ms))  // This gives a crash time to come in the middle of a save.
+    var model = Model.new(), sender = Sender.new("{arguments} --helpers {helpers}")
+    for at, name in BoardName.all { sender.send(model.open(name, prizes[at])) }
+    for turn in story {
+      for attempt in turn.attempts { sender.send(model.submit(attempt)) }
+      match turn.extra {
+        :nothing => {}
+        :close(name) => sender.send(model.close(name))
+        :send_again(choice) => sender.send(model.earlier_line(choice))
+      }
+
+      match turn.ending {
+        :go_on => {}
+        :pause => wait(7s)
+        :settle => {
+          wait(20m)
+          sender.expect_settled(model)
         }
-        :close_daily => {
-          process.type_text(close("daily"))
-          is_daily_open = false
+        :kill(ms) => {
+          wait(1ms * ms)
+          sender.process.signal(:kill)
+          expect sender.process.wait_for_exit(1s) == 137
+          sender.restart()
         }
-        :pause => wait(15s)
-        :power_cut => {
+        :power_cut(ms) => {
+          wait(1ms * ms)
           power_loss()
-          output += process.stdout()
-          process = start_command(command)
+          sender.restart()
         }
       }
     }
 
-    process.type_text(close("daily") + close("weekly"))
-    process.close_input()
-    expect process.wait_for_exit(1h) == 0
+    for name in BoardName.all { sender.send(model.close(name)) }
+    sender.process.close_input()
+    expect sender.process.wait_for_exit(1h) == 0
+    sender.expect_settled(model)
 
-    published = standings_in(output + process.stdout())
-    expect Set.of(published.filter(line => line.contains("final"))) == Set.of([
-      final_if_all_were_checked("daily", prizes, daily),
-      final_if_all_were_checked("weekly", 2, weekly),
-    ])
+    // No other winners were ever announced, and a closed board was only ever waiting for a check.
+    published = sender.standings()
+    expect Set.of(published.filter(line => line.contains("final")))
+      == Set.of(BoardName.all.map(name => model.standings(name)))
+    expect published.all(line => not line.contains("closed") or line.contains("?"))
 
     // Each run that was checked had been shown in a prize position.
     for id in Replays.runs().words() { expect published.any(line => line.contains(" {id}?")) }

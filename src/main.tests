@@ -7,6 +7,7 @@ import server/scenarios {
   wait,
 }
 import ./lines { close, open, submit, summarize, whole_lines }
+import ./watcher { Sightings, Watcher }
 import ./story { BoardName, Exchange, Few, Model, Story }
 
 shared port Replays = ReplayLog { begin, end, runs, most_at_once }
@@ -25,16 +26,19 @@ fn ReplayLog.end(edit self) { @running -= 1 }
 fn ReplayLog.runs(self) -> Text { @started.join(" ") }
 fn ReplayLog.most_at_once(self) -> Int { @peak }
 
-with Replays = ReplayLog {}
+with Replays = ReplayLog {}, Watcher = Sightings.new()
 
 // A run's replay has a word for what the checker does on each try, and the last word repeats.
 fn replay() -> u8 {
   question = json.parse(io.read_stdin())
-  tries = Replays.begin(question.at("run").text())
+  run = question.at("run").text()
+  tries = Replays.begin(run)
+  watcher.note_check(run)
   script = question.at("replay").text()
   action = script.words().get(tries) else script.words().last() else panic("a replay has a word")
   _ = tasks.sleep(if action == "hang" { 24h } else { 10s })
   Replays.end()
+  watcher.look()
 
   // It says "invalid" as it crashes, which is the worst that it could do.
   io.write_stdout(if action == "genuine" { "valid\n" } else { "invalid\n" })
@@ -258,9 +262,14 @@ type Sender {
   earlier_standings: List<Text> = [],  // what the processes before it printed
 }
 
-fn Sender.new(command: Text) -> Sender { Sender { process: start_command(command), command } }
+fn Sender.new(command: Text) -> Sender {
+  process = start_command(command)
+  Watcher.follow(process)
+  Sender { command, process }
+}
 
 fn Sender.send(edit self, exchange: Exchange) {
+  watcher.look()
   @process.type_text(exchange.line)
   @sent.push(exchange)
 }
@@ -340,7 +349,7 @@ test "the winners are the same as if every run had been checked" (
       == Set.of(BoardName.all.map(name => model.standings(name)))
     expect published.all(line => not line.contains("closed") or line.contains("?"))
 
-    // Each run that was checked had been shown in a prize position.
-    for id in Replays.runs().words() { expect published.any(line => line.contains(" {id}?")) }
+    // Each run that was checked was unverified and in a prize position as its check began.
+    expect Watcher.needed_checks() == Replays.runs()
   })
 }

@@ -57,6 +57,11 @@ pub fn run(state_folder: Path, checker: Checker, helpers: HelperCount) -> Set<Te
 type Coordinator { journal: Journal, desk: Desk, schedule: Schedule, has_input_ended: Bool = false }
 
 fn Coordinator.run(edit self) -> Set<Text> {
+  // The schedule is offered every run that needs a check.
+  claim before Coordinator.start_checks_and_wait(_, offered) {
+    last Desk.needs returned listed and offered == listed
+  }
+
   // It only ends after the input has, and then names all the runs that still need a check.
   claim if succeeds { @has_input_ended and @desk.is_up_to_date() }
   claim every run: Run {
@@ -105,6 +110,8 @@ fn Coordinator.publish(edit self) {
 
 // Returns no news if it's time to try a run again.
 fn Coordinator.start_checks_and_wait(edit self, needs: [Need]) -> List<News> {
+  // The worker never waits with standings that it has yet to publish.
+  proved require @desk.is_up_to_date()
   proved require every need in needs { @desk.contest.is_worth_checking(need.run.value) }
 
   now = Clock.monotonic()

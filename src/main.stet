@@ -29,6 +29,7 @@ fn main() -> u8 {
     result == if stuck.is_empty() { 0 } else { 3 }
   }
 
+  claim worker.run called or cli.read<Options> failed _
   claim if worker.run failed _ { result == 1 }
 
   options = cli.read<Options>("scores") catch e { return cli.report(e) }

@@ -14,7 +14,12 @@ pub fn Verdicts.new() -> Verdicts {
   Verdicts {}
 }
 
-pub fn Verdicts.has(self, run: Str) -> Bool { @verified.has(run) or @refuted.has(run) }
+pub fn Verdicts.has(self, run: Str) -> Bool {
+  // Other claims call this, so a slip here would otherwise change them too.
+  claim result == (@verified.has(run) or @refuted.has(run))
+
+  @verified.has(run) or @refuted.has(run)
+}
 
 // These are the `earlier` verdicts, with this one added if it's the first on its run.
 pub spec fn Verdicts.are_after(self, earlier: Verdicts, run: Text, verdict: Verdict) -> Bool {

@@ -58,23 +58,62 @@ each took about 10 s to take in, 6 s to restart, 530 MB of memory and 65 MB of d
 state folder between seasons.
 
 ## What's proved
+Each proof is about the calls that return, so none rules out a panic or running out of memory.
+
+**Ranking**
 - A board's standings have each player at most once, with their best run that hasn't proved false,
   in order of score and then of submission. Nobody who should have a place is left out.
 - A board is final exactly when it's closed and all its places are verified. Its winners are then
   the only ones possible, whatever checking the other runs would find.
 - A run in a closed board's prize position wins if it's genuine, so its check can't be skipped.
-- A newly accepted run is entered on each open board that it names, and on no other. No run leaves a
-  board, no verdict is replaced, and no later change alters a final board's winners.
+- No run leaves a board, no verdict is replaced, and no later change alters a final board's winners.
+
+**Input**
+- Each line that isn't blank gets one reply. It's accepted exactly when it's a well-formed request
+  that opens a new board, closes a known one, submits a new run to known boards of which one is open,
+  or repeats a request that was accepted. A refusal or a repeat changes no board.
+- An accepted line does what it says. A new run is entered on each open board that it names, and on
+  no other, and a board closes when it's told to, and not otherwise.
+
+Splitting the input into lines, a refusal's reason and the `late_for` list are only tested.
+
+**Output**
+- Whenever the worker waits for news or finishes, it has printed every board's present standings.
+  Each such line is JSON for the board's name, stage and places.
+- Nothing is printed until the changes behind it have been appended to the journal.
+
+The JSON's field names and line endings are only tested.
+
+**Checks**
+- The runs offered for a check are exactly those that are in a prize position and have no verdict.
+  A run is one of those at the moment that it's put in the helpers' queue.
+- Asked for the next run, the schedule gives one if a helper is free and a run is waiting. It never
+  has more runs out than there are helpers, or one run out twice.
+- Once the worker has started, exit code 0 means that every run in a prize position is verified.
+- The checker is sent the run that its helper took from the queue, and its verdict is recorded under
+  that run's id, unless that has one already. An id means the same run on every board.
 - A check only yields a verdict if the checker exited with 0 and printed that word. A crashed check
   records none, and no line of input can give one.
-- The schedule never has more runs out than there are helpers, or one run out twice.
+
+That the queues deliver each run and verdict, and that a check then begins at once, is only tested.
+
+**Restarts**
+- Each record in the journal has all the changes since the one before. Replaying it on the contest as
+  it then was gives exactly the contest that was saved, with the same order in a tie.
+
+That the journal gives its records back, in order, and that the worker starts from them, is only
+tested.
 
 ## What's only tested
-- The code that joins those parts: reading and writing JSON, which lines are refused, publishing
-  each board that changes, picking the unchecked leaders from the standings, and matching each
-  verdict to its run. Generated stories with crashing checkers and power cuts, and a million runs
-  through the built program, are compared with checking every run.
-- The order of checks, retries, time limits and exit codes.
-- That nothing accepted or final is lost, under simulated kills, power cuts and failing disks.
+- The whole program, against a plain model that checks every run. Generated stories have three
+  boards, crashing checkers, lines that are sent again, and kills and power cuts in the middle of a
+  save. They compare each reply and the winners, and see that each check was needed within 100 ms of
+  when it began. A script compares the winners of a million runs through the built program.
+- The order of checks, retries, time limits, and that the worker ever finishes or gives up.
+- That nothing accepted or final is lost, under simulated kills, power cuts and failing or full disks.
+
+## What's checked as it runs
+The worker stops with a panic if a verdict comes for a run that it never accepted, or if the helpers'
+queue has no room for a run.
 
 The checker's verdicts are trusted.

@@ -75,7 +75,8 @@ Each proof is about the calls that return, so none rules out a panic or running 
 - An accepted line does what it says. A new run is entered on each open board that it names, and on
   no other, and a board closes when it's told to, and not otherwise.
 
-Splitting the input into lines, a refusal's reason and the `late_for` list are only tested.
+Splitting the input into lines and passing those on in order is only tested, as are a refusal's
+reason and the `late_for` list.
 
 **Output**
 - Whenever the worker waits for news or finishes, it has printed every board's present standings.
@@ -86,7 +87,7 @@ The JSON's field names and line endings are only tested.
 
 **Checks**
 - The runs offered for a check are exactly those that are in a prize position and have no verdict.
-  A run is one of those at the moment that it's put in the helpers' queue.
+  A run is one of those at the moment that it's handed out.
 - Asked for the next run, the schedule gives one if a helper is free and a run is waiting. It never
   has more runs out than there are helpers, or one run out twice.
 - Once the worker has started, exit code 0 means that every run in a prize position is verified.
@@ -95,7 +96,7 @@ The JSON's field names and line endings are only tested.
 - A check only yields a verdict if the checker exited with 0 and printed that word. A crashed check
   records none, and no line of input can give one.
 
-That the queues deliver each run and verdict, and that a check then begins at once, is only tested.
+Passing runs and verdicts through the queues is only tested, as is that a check begins at once.
 
 **Restarts**
 - Each record in the journal has all the changes since the one before. Replaying it on the contest as

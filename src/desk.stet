@@ -20,7 +20,9 @@ pub type Desk {
 }
   // The changes that are waiting to be saved account for all that has happened to the contest.
   claim @contest.follows_from(@reported, @changes)
-  claim every method except [take_report] { identical(@reported, old @reported) }
+  claim every method except [take_report] {
+    identical(@reported, old @reported) and identical(@published, old @published)
+  }
   // No change goes unnoticed: if a board's standings are out of date, the next report looks at it.
   claim every name, _ in @contest.boards { @affected_boards.has(name) or @is_published(name) }
   claim every name, _ in @published { @contest.boards.has(name) }
@@ -93,6 +95,8 @@ pub fn Desk.receive_line(edit self, line: [u8]) {
 
 pub fn Desk.receive_verdict(edit self, run: Str, verdict: Verdict) {
   claim @contest.verdicts.are_after(old @contest.verdicts, run, verdict)
+  claim identical(@contest.boards, old @contest.boards)
+  claim @replies == old @replies and @lines_read == old @lines_read
 
   @apply(:judge(run, verdict)) catch _ { panic("only accepted runs are checked") }
 }

@@ -254,6 +254,22 @@ test "a second worker can't use the same folder" with scenarios {
   })
 }
 
+test "a worker starts even if the last one lets go of the folder a moment late" with scenarios {
+  with_tool(() => {
+    first = start_command(arguments)
+    first.type_text(open("daily", 1))
+    wait(1s)
+
+    second = start_command(arguments)
+    wait(each(1ms, 20ms, 1s))
+    first.signal(:kill)
+    second.type_text(close("daily"))
+    second.close_input()
+    expect second.wait_for_exit(1m) == 0
+    expect summarize(second.stdout()) == ["daily open:", "accepted 1", "daily final:"]
+  })
+}
+
 // The game's server. After a crash it does as README.md says, and sends again what got no reply.
 type Sender {
   command: Text,

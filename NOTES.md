@@ -39,5 +39,6 @@
   no longer goes ahead of open boards. A restart forgets these counts.
 - A checker that's missing, times out, prints over 1 MiB or leaves a process running has crashed.
 - While nobody reads the output, running checks finish, but no new ones start.
+- If the state folder is in use, the worker waits a few seconds for it before it exits with 1.
 - After a crash, the worker needs room on the disk for a copy of the journal, or it exits with 1.
 - A damaged journal stops the worker from starting.

@@ -1,4 +1,5 @@
 // Keeps every change on disk, so that a restart loses no run and repeats no finished check.
+import backoff
 import bytes { Bytes }
 import error
 import server/wal
@@ -15,8 +16,13 @@ pub type Journal { log: wal.BlockingLog }
 pub fn open(folder: Path) -> (Journal, Contest) {
   claim if succeeds { wal.BlockingLog.is_ok returned true }
 
-  var restored = Contest.new()
-  log = wal.open_blocking(folder, "journal", record => replay(edit restored, record))
+  // A checker that was being started as the last worker was killed keeps its lock for a moment.
+  (log, restored) = backoff.retry(
+    () => open_and_replay(folder),
+    should_retry: e => e.cause is :busy,
+    max_attempts: 10,
+    first_delay: 10ms,
+  )
 
   // A record whose sync failed in the last run may still read back. The log secures it by making a
   // copy, and without room for that, we'd announce changes that a power cut could take back.
@@ -25,6 +31,12 @@ pub fn open(folder: Path) -> (Journal, Contest) {
   }
 
   (Journal { log }, restored)
+}
+
+fn open_and_replay(folder: Path) -> (wal.BlockingLog, Contest) {
+  var restored = Contest.new()
+  log = wal.open_blocking(folder, "journal", record => replay(edit restored, record))
+  (log, restored)
 }
 
 fn replay(edit restored: Contest, record: [u8]) -> Bool {

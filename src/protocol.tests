@@ -44,3 +44,7 @@ test "an id with half a surrogate pair is refused, so that two ids never read al
   expect read_change(submit_line.replace(id, each(`"\ud800"`, `"\ud801"`))) fails json.Error { .. }
   expect read_change(submit_line.replace(id, `"\ud83d\ude00"`)) is :submit(_)
 }
+
+test "a replay with half a surrogate pair is refused, so that no altered moves are judged" {
+  expect read_change(submit_line.replace(`"x"`, `"x\ud800y"`)) fails json.Error { .. }
+}

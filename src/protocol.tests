@@ -48,3 +48,60 @@ test "an id with half a surrogate pair is refused, so that two ids never read al
 test "a replay with half a surrogate pair is refused, so that no altered moves are judged" {
   expect read_change(submit_line.replace(`"x"`, `"x\ud800y"`)) fails json.Error { .. }
 }
+
+// A JSON string is a row of 16-bit units, and it's only text if its surrogates come in pairs.
+table Unit | code: Int {
+  letter   | 0x1ebf
+  quote    | 0x22
+  high     | 0xd83d
+  low      | 0xde00
+}
+
+type Units = List<Unit> where 1 <= it.size <= 4
+
+fn text_of(units: [Unit]) -> Text? {
+  match units {
+    [] => ""
+    [:letter, ..] => "ế" + (try text_of(units[1..]))
+    [:quote, ..] => "\"" + (try text_of(units[1..]))
+    [:high, :low, ..] => "😀" + (try text_of(units[2..]))
+    else => none
+  }
+}
+
+// A line of each kind, and the change that it asks for. `text_for` gives the text for each `$name`.
+fn samples(text_for: fn(Str) -> Text) -> List<(Text, Change)> {
+  board = text_for("$board")
+  run = Run {
+    id: text_for("$run"),
+    player: text_for("$player"),
+    score: 1,
+    replay: text_for("$replay"),
+  }
+
+  [
+    (`{"type":"open","board":"$board","prizes":1,"note":"$ignored"}`, :open(board, 1)),
+    (`{"type":"close","board":"$board","note":"$ignored"}`, :close(board)),
+    (
+      `{"type":"submit","run":"$run","player":"$player","score":1,"boards":["$board"],`
+        + `"replay":"$replay","note":"$ignored"}`,
+      :submit(Submission { run, boards: [board] }),
+    ),
+  ]
+}
+
+test "each string that's used is read exactly as it was sent, or else the line is refused" (
+  units: Units,
+) {
+  field = each("$run", "$player", "$board", "$replay", "$ignored")
+  escaped = units.map(unit => `\u` + unit.code.hex(4)).join("")
+  sent = text_of(units)
+  for (template, change) in samples(name => if name == field { sent else "" } else { name }) {
+    line = template.replace(field, escaped)
+    if sent is none and template.contains(field) and field != "$ignored" {
+      expect read_change(line) fails json.Error { .. }
+    } else {
+      expect read_change(line) == change
+    }
+  }
+}

@@ -75,8 +75,9 @@ Each proof is about the calls that return, so none rules out a panic or running 
 - An accepted line does what it says. A new run is entered on each open board that it names, and on
   no other, and a board closes when it's told to, and not otherwise.
 
-Splitting the input into lines and passing those on in order is only tested, as are a refusal's
-reason and the `late_for` list.
+A line that has half a surrogate pair may be refused too, and when it is, is only tested. So are
+splitting the input into lines and passing those on in order, a refusal's reason and the `late_for`
+list.
 
 **Output**
 - Whenever the worker waits for news or finishes, it has printed every board's present standings.

@@ -36,13 +36,24 @@ spec fn Request.asks_for(self, change: Change) -> Bool {
 }
 
 pub fn read_change(line: [u8]) -> Change {
-  claim succeeds == any request: Request { spells_out(line, request) }
+  claim if succeeds {
+    any request: Request { spells_out(line, request) }
+  }
+
   claim every request: Request {
-    if spells_out(line, request) { succeeds and request.asks_for(result) }
+    if spells_out(line, request) {
+      if succeeds { request.asks_for(result) } else { json.has_lone_surrogate(line) }
+    }
   }
 
   // Only a checker gives verdicts, and never the sender of the scores.
   claim if succeeds { result is not :judge(_, _) }
+
+  // `decode` reads half a surrogate pair as U+FFFD, which would make two ids alike, or alter a
+  // replay. The strict reader refuses that, but has no claims when it skips unknown fields.
+  if json.has_lone_surrogate(line) {
+    _ = json.decode_strict<Request>(line, ignores_unknown_names: true)
+  }
 
   match json.decode<Request>(line) {
     :open(request) => :open(request.board, request.prizes)

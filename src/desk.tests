@@ -38,3 +38,10 @@ test "a damaged line gets exactly one reply" (position: u8, new_byte: u8) {
   desk.receive_line(line)
   expect summarize(desk.take_report().text()).count(reply => reply.ends_with("ed 2")) == 1
 }
+
+test "a saved board whose name has U+FFFD can be closed, by the name that's published" {
+  var saved = Contest.new()
+  _ = saved.apply(:open("Hu\u{fffd}", 1))
+  var desk = Desk.new(saved)
+  expect desk.report_after(close("Hu\u{fffd}")) == ["accepted 1", "Hu\u{fffd} final:"]
+}

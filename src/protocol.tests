@@ -50,11 +50,12 @@ test "a replay with half a surrogate pair is refused, so that no altered moves a
 }
 
 // A JSON string is a row of 16-bit units, and it's only text if its surrogates come in pairs.
-table Unit | code: Int {
-  letter   | 0x1ebf
-  quote    | 0x22
-  high     | 0xd83d
-  low      | 0xde00
+table Unit    | code: Int {
+  letter      | 0x1ebf
+  quote       | 0x22
+  high        | 0xd83d
+  low         | 0xde00
+  replacement | 0xfffd
 }
 
 type Units = List<Unit> where 1 <= it.size <= 4
@@ -64,6 +65,7 @@ fn text_of(units: [Unit]) -> Text? {
     [] => ""
     [:letter, ..] => "ế" + (try text_of(units[1..]))
     [:quote, ..] => "\"" + (try text_of(units[1..]))
+    [:replacement, ..] => "\u{fffd}" + (try text_of(units[1..]))
     [:high, :low, ..] => "😀" + (try text_of(units[2..]))
     else => none
   }

@@ -21,10 +21,9 @@
 ## Other rules
 - A score is a whole number of 64 bits, and higher is better.
 - Players, runs and boards are ids that are compared byte for byte. So `player` should be an account's
-  id, and not a name that can be typed in two ways. An id that has half a surrogate pair, or the
-  U+FFFD that stands for one, is refused.
-- A replay reaches the checker unaltered, so one that has half a surrogate pair is refused. Send
-  binary moves in an encoding such as Base64.
+  id, and not a name that can be typed in two ways.
+- Ids and replays are never altered, so one that has half a surrogate pair is refused. Send binary
+  moves in an encoding such as Base64.
 - A run that names an unknown board is refused whole. One that's late for some of its boards counts
   on the rest, and one that's late for all of them is refused.
 - A run's id can't be used for a different submission, and a board can't be reopened or have its

@@ -4,10 +4,7 @@ import ./board { Prizes, Stage, Standings }
 import ./contest { Change, Submission }
 import ./ranking { Run }
 
-// The JSON reader turns any half of a surrogate pair into U+FFFD, which would make two ids alike.
-type Name = Text
-  where not it.is_empty(), "can't be empty",
-    not it.contains("\u{fffd}"), "can't have a broken character"
+type Name = Text where not it.is_empty(), "can't be empty"
 
 type Request = open(OpenRequest) | submit(SubmitRequest) | close(CloseRequest)
 data OpenRequest { board: Name, prizes: Prizes }

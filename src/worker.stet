@@ -62,6 +62,11 @@ fn Coordinator.run(edit self) -> Set<Text> {
     last Desk.needs returned listed and offered == listed
   }
 
+  // Changes that couldn't be saved or printed aren't in the next report, so the worker has to stop.
+  claim before Coordinator.publish(_) { Coordinator.publish never failed }
+  claim before Coordinator.start_checks_and_wait(_, _) { Coordinator.publish never failed }
+  claim if succeeds { Coordinator.publish never failed }
+
   // It only ends after the input has, and then names all the runs that still need a check.
   claim if succeeds { @has_input_ended and @desk.is_up_to_date() }
   claim every run: Run {

@@ -23,6 +23,10 @@ pub type Desk {
   claim every method except [take_report] {
     identical(@reported, old @reported) and identical(@published, old @published)
   }
+  // A verdict has one way in, and the worker only uses that for what a checker said.
+  claim every method except [receive_verdict, apply] {
+    identical(@contest.verdicts, old @contest.verdicts)
+  }
   // No change goes unnoticed: if a board's standings are out of date, the next report looks at it.
   claim every name, _ in @contest.boards { @affected_boards.has(name) or @is_published(name) }
   claim every name, _ in @published { @contest.boards.has(name) }
@@ -60,7 +64,6 @@ pub fn Desk.new(take restored: Contest) -> Desk {
 pub fn Desk.receive_line(edit self, line: [u8]) {
   spec is_blank = line.trim().is_empty()
   claim @lines_read == old @lines_read + 1
-  claim identical(@contest.verdicts, old @contest.verdicts)
   claim if is_blank {
     identical(@contest, old @contest) and @replies == old @replies
   }

@@ -36,7 +36,11 @@ spec fn Schedule.is_waiting(self, need: Need, now: MonotonicTime) -> Bool {
 // waiting, and otherwise the run that has been ready for longest.
 pub fn Schedule.start_next(edit self, needs: [Need], now: MonotonicTime) -> Frozen<Run>? {
   claim if result is some(run) {
-    needs.any(need => need.run == run) and not (old @running).has(run.id) and @running.has(run.id)
+    needs.any(need => need.run == run) and not (old @running).has(run.id)
+  }
+
+  claim every id: Text {
+    @running.has(id) == ((old @running).has(id) or (result is some(run) and run.id == id))
   }
 
   // No helper is left idle while a run is waiting for one.

@@ -119,6 +119,11 @@ fn Coordinator.start_checks_and_wait(edit self, needs: [Need]) -> List<News> {
   proved require @desk.is_up_to_date()
   proved require every need in needs { @desk.contest.is_worth_checking(need.run.value) }
 
+  // Nor does it wait until the schedule has seen every need, and its runs are handed out.
+  claim before Schedule.start_next(_, offered, _) { offered == needs }
+  claim before queue.pop_many<News>(_, _) { last Schedule.start_next returned none }
+  claim after Schedule.start_next returned some(next) { Coordinator.hand_out(_, next) called }
+
   now = Clock.monotonic()
   while @schedule.start_next(needs, now) is some(next) { @hand_out(next) }
 
@@ -146,6 +151,13 @@ fn Coordinator.receive(edit self, take news: News) {
   claim if old news is :lines(lines) { Desk.receive_line.calls.size == lines.size }
   claim if old news is :checked(finding) and finding.outcome is :judged(verdict) {
     Desk.receive_verdict(_, finding.run, verdict) called
+  }
+
+  // A helper only counts as free once its own check has ended.
+  claim every id: Text {
+    @schedule.running.has(id)
+      == ((old @schedule).running.has(id)
+        and not (old news is :checked(finding) and finding.run == id))
   }
 
   match news {

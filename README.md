@@ -74,15 +74,18 @@ Each proof is about the calls that return, so none rules out a panic or running 
   or repeats a request that was accepted. A refusal or a repeat changes no board.
 - An accepted line does what it says. A new run is entered on each open board that it names, and on
   no other, and a board closes when it's told to, and not otherwise.
+- Lines that arrive together are taken in order. Once the worker hears of a failed read, it stops
+  with an error.
 
 A line that has half a surrogate pair may be refused too, and when it is, is only tested. So are
-splitting the input into lines and passing those on in order, a refusal's reason and the `late_for`
-list.
+splitting the input into lines and passing those through the queue, a refusal's reason and the
+`late_for` list.
 
 **Output**
 - Whenever the worker waits for news or finishes, it has printed every board's present standings.
   Each such line is JSON for the board's name, stage and places.
-- Nothing is printed until the changes behind it have been appended to the journal.
+- Nothing is printed until the changes behind it have been appended to the journal. If a save or a
+  print fails, the worker stops with an error.
 
 The JSON's field names and line endings are only tested.
 

@@ -65,7 +65,9 @@ fn Coordinator.run(edit self) -> Set<Text> {
   // Changes that couldn't be saved or printed aren't in the next report, so the worker has to stop.
   claim before Coordinator.publish(_) { Coordinator.publish never failed }
   claim before Coordinator.start_checks_and_wait(_, _) { Coordinator.publish never failed }
-  claim if succeeds { Coordinator.publish never failed }
+  claim if succeeds {
+    Coordinator.publish never failed and Coordinator.receive never failed
+  }
 
   // It only ends after the input has, and then names all the runs that still need a check.
   claim if succeeds { @has_input_ended and @desk.is_up_to_date() }
@@ -148,7 +150,17 @@ fn Coordinator.receive(edit self, take news: News) {
     old news is :checked(finding) and finding.run == run and finding.outcome == :judged(verdict)
   }
 
+  // Lines are taken in the order that they came, which is what decides a tie.
+  claim before Desk.receive_line(_, line) {
+    old news is :lines(lines) and lines.get(Desk.receive_line.calls.size) == line
+  }
+
   claim if old news is :lines(lines) { Desk.receive_line.calls.size == lines.size }
+
+  // A failed read is never taken for the end of the input.
+  claim fails == (old news is :input_failed(_))
+  claim @has_input_ended == (old @has_input_ended or old news is :end_of_input)
+
   claim if old news is :checked(finding) and finding.outcome is :judged(verdict) {
     Desk.receive_verdict(_, finding.run, verdict) called
   }

@@ -53,6 +53,12 @@ wait_until has_ended "$(cat sleeper)"
 "$PROGRAM" --state killed --checker "$example/replay.py" < /dev/null > out
 expect_winners
 
+# Input that can't be read isn't taken for input that has ended.
+code=0
+"$PROGRAM" --state unread --checker "$example/replay.py" < . > out 2> err || code=$?
+[ "$code" = 1 ]
+grep -q 'standard input' err
+
 # A damaged journal is refused, rather than read as a shorter one.
 printf 'XXXXXXXX' | dd of=plain/journal.0 bs=1 seek=200 conv=notrunc 2> /dev/null
 code=0

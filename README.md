@@ -105,9 +105,9 @@ Passing runs and verdicts through the queues is only tested, as is that a check 
 **Restarts**
 - Each record in the journal has all the changes since the one before. Replaying it on the contest as
   it then was gives exactly the contest that was saved, with the same order in a tie.
+- The worker starts from the contest that opening the journal gave it.
 
-That the journal gives its records back, in order, and that the worker starts from them, is only
-tested.
+That opening it replays every record, in order, is only tested.
 
 ## What's only tested
 - The whole program, against a plain model that checks every run. Generated stories have three

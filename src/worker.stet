@@ -37,6 +37,14 @@ pub fn run(state_folder: Path, checker: Checker, helpers: HelperCount) -> Set<Te
     any Coordinator.run returned stuck { identical(stuck, result) }
   }
 
+  // The work starts once, from the contest that the journal gave back.
+  claim Coordinator.run.calls.size <= 1
+  claim before Coordinator.run(starting) {
+    any journal.open returned found {
+      identical(starting.desk.contest, found.1) and identical(starting.desk.reported, found.1)
+    }
+  }
+
   (opened, restored) = journal.open(state_folder)
   var coordinator = Coordinator {
     journal: opened,

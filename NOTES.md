@@ -8,6 +8,17 @@
   player's device could be forged, so the worker reads none.
 - **When does a board close?** When the game's server says so, in order with the submissions. The
   worker has no calendar and no time zone.
+- **Should the worker try once more before it gives up?** A checker that's down for 15 s can crash
+  five times on each run. If the input ends before they're all verified, the worker exits with 3 at
+  once, even if the checker works again and is replaying one of them. A restart finishes the job.
+  Waiting for one more try of each run would delay the exit by up to `--timeout` for each.
+- **Should a journal that has lost its end be refused?** One that a bad copy has cut short looks like
+  one whose last write a crash interrupted, so the worker starts without the missing records. A final
+  board can then reopen and get other winners. Noting the journal's length in a second file would
+  catch that, at the cost of more syncs for each save.
+- **Should one player's runs be limited?** None are dropped, as each may be a fallback. So a player
+  who sends a thousand false high scores costs a thousand checks, one after another, and a closed
+  board waits for them all. The game's server could limit them.
 
 ## Rules that always hold
 1. Every prize goes to a run that a checker has verified.
@@ -31,15 +42,21 @@
 - A board with fewer genuine players than prizes is final with fewer winners.
 - A blank line gets no reply, but counts in the line numbers, which begin at 1 in each run of the
   worker. Unknown fields are ignored.
+- A refusal isn't remembered. So a line that came before its board was opened can be accepted when
+  it's sent again after a crash.
 - Lines that arrive together share one update of the standings.
 - Open boards' leaders are checked too, but closed boards go first, and then whichever run has waited
   longest. A helper stays idle rather than check a fallback ahead of time.
-- A check goes on if its run is displaced, and the verdict is kept in case the run comes back. It's
-  only stopped if the worker has nothing else to do and exits.
+- A check goes ahead if its run is displaced after it's handed out, even by lines that were already
+  waiting. The verdict is kept in case the run comes back. A check is only stopped by its time limit,
+  or by the worker's exit.
 - After a crash, a run waits 1 s, and twice as long each time up to 5 minutes. After five crashes it
   no longer goes ahead of open boards. A restart forgets these counts.
-- A checker that's missing, times out, prints over 1 MiB or leaves a process running has crashed.
+- A checker that can't be started, times out, prints over 1 MiB or leaves a process running has
+  crashed. It can't be started if it's inside the state folder, or if `--helpers` has used up the
+  worker's open files.
 - While nobody reads the output, running checks finish, but no new ones start.
 - If the state folder is in use, the worker waits a few seconds for it before it exits with 1.
 - After a crash, the worker needs room on the disk for a copy of the journal, or it exits with 1.
-- A damaged journal stops the worker from starting.
+- A journal with a damaged record stops the worker from starting, unless the damage takes away the
+  rest of the file too (see the open questions).

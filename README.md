@@ -57,6 +57,10 @@ Every run stays in memory and in the journal. On a four-core machine, a million 
 each took about 10 s to take in, 6 s to restart, 530 MB of memory and 65 MB of disk. Start a new
 state folder between seasons.
 
+Each update of a board passes over the lesser and false runs that rank above its last prize, or over
+all its runs if it has fewer players than prizes. With a million of those, an update took 28 ms and
+not 0.3 ms. So send lines without waiting for each reply, and they'll share an update.
+
 ## What's proved
 Each proof is about the calls that return, so none rules out a panic or running out of memory.
 
@@ -77,9 +81,9 @@ Each proof is about the calls that return, so none rules out a panic or running 
 - Lines that arrive together are taken in order. Once the worker hears of a failed read, it stops
   with an error.
 
-A line that has half a surrogate pair may be refused too, and when it is, is only tested. So are
-splitting the input into lines and passing those through the queue, a refusal's reason and the
-`late_for` list.
+The proofs also let a line with half a surrogate pair be refused. That it's refused just when an id or
+a replay has one is only tested. So are splitting the input into lines and passing those through the
+queue, a refusal's reason and the `late_for` list.
 
 **Output**
 - Whenever the worker waits for news or finishes, it has printed every board's present standings.
@@ -116,6 +120,7 @@ That opening it replays every record, in order, is only tested.
   when it began. A script compares the winners of a million runs through the built program.
 - The order of checks, retries, time limits, and that the worker ever finishes or gives up.
 - That nothing accepted or final is lost, under simulated kills, power cuts and failing or full disks.
+  A script kills the built worker 300 times as it starts its checkers, and restarts it at once.
 
 ## What's checked as it runs
 The worker stops with a panic if a verdict comes for a run that it never accepted, or if the helpers'

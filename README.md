@@ -96,8 +96,9 @@ The JSON's field names and line endings are only tested.
 **Checks**
 - The runs offered for a check are exactly those that are in a prize position and have no verdict.
   A run is one of those at the moment that it's handed out.
-- Before it waits, the worker hands out runs until no helper is free, or each run left is being checked
-  or held back after a crash. It never has more runs out than there are helpers, or one run out twice.
+- Before it waits, the worker hands out runs until no helper is free, or each run left is being
+  checked or held back after a crash. It never has more runs out than there are helpers, or one run
+  out twice.
 - Once the worker has started, exit code 0 means that every run in a prize position is verified.
 - The checker is sent the run that its helper took from the queue, and its verdict is recorded under
   that run's id, unless that has one already. An id means the same run on every board.

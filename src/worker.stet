@@ -71,8 +71,15 @@ fn Coordinator.run(edit self) -> Set<Text> {
   }
 
   // Changes that couldn't be saved or printed aren't in the next report, so the worker has to stop.
-  claim before Coordinator.publish(_) { Coordinator.publish never failed }
-  claim before Coordinator.start_checks_and_wait(_, _) { Coordinator.publish never failed }
+  // So does a failed read.
+  claim before Coordinator.publish(_) {
+    Coordinator.publish never failed and Coordinator.receive never failed
+  }
+
+  claim before Coordinator.start_checks_and_wait(_, _) {
+    Coordinator.publish never failed and Coordinator.receive never failed
+  }
+
   claim if succeeds {
     Coordinator.publish never failed and Coordinator.receive never failed
   }
@@ -158,6 +165,10 @@ fn Coordinator.receive(edit self, take news: News) {
     old news is :checked(finding) and finding.run == run and finding.outcome == :judged(verdict)
   }
 
+  claim if old news is :checked(finding) and finding.outcome is :judged(verdict) {
+    Desk.receive_verdict(_, finding.run, verdict) called
+  }
+
   // Lines are taken in the order that they came, which is what decides a tie.
   claim before Desk.receive_line(_, line) {
     old news is :lines(lines) and lines.get(Desk.receive_line.calls.size) == line
@@ -168,10 +179,6 @@ fn Coordinator.receive(edit self, take news: News) {
   // A failed read is never taken for the end of the input.
   claim fails == (old news is :input_failed(_))
   claim @has_input_ended == (old @has_input_ended or old news is :end_of_input)
-
-  claim if old news is :checked(finding) and finding.outcome is :judged(verdict) {
-    Desk.receive_verdict(_, finding.run, verdict) called
-  }
 
   // A helper only counts as free once its own check has ended.
   claim every id: Text {

@@ -1,9 +1,6 @@
 # Notes
 
 ## Open questions
-- **What if a run crashes the checker every time?** The spec forbids both disqualifying it and
-  giving it a prize unchecked. So its boards stay provisional, and it's tried again until someone
-  mends the checker. There's no way to overrule a run by hand.
 - **Which submission is the earlier one?** The one that the worker accepted first. A time from a
   player's device could be forged, so the worker reads none.
 - **When does a board close?** When the game's server says so, in order with the submissions. The
@@ -16,30 +13,36 @@
   one whose last write a crash interrupted, so the worker starts without the missing records. A final
   board can then reopen and get other winners. Noting the journal's length in a second file would
   catch that, at the cost of more syncs for each save.
-- **Should one player's runs be limited?** None are dropped, as each may be a fallback. So a player
-  who sends a thousand false high scores costs a thousand checks, one after another, and a closed
-  board waits for them all. The game's server could limit them.
 
 ## Rules that always hold
-1. Every prize goes to a run that a checker has verified.
-2. The winners are the same as if every run had been checked.
+1. Every prize goes to a run that a checker has verified, and only a ruling or the checker's
+   `invalid` ever disqualifies a run.
+2. A board's winners are the same as if every run had been checked, leaving out just those that were
+   excluded when it became final.
 3. A player appears once on a board, with their best run, and a tie goes to the earlier submission.
 4. A checker that crashes never disqualifies anyone.
 5. No check is spent on a run that isn't in a prize position, and a closed board is final as soon as
    the unchecked runs can't matter.
-6. An accepted run is never lost, and a final board never changes, even if the worker is killed.
+6. An accepted run, ruling or lift is never lost, even if the worker is killed.
+7. A board is final from the line or verdict that makes it so, printed yet or not. It never changes
+   after that, whatever is banned, struck or lifted, and even if the worker is killed.
+8. A run is excluded while any ban on its player or strike on it is in force. It then has no place on
+   a board that isn't final, and isn't handed out for a check.
 
 ## Other rules
 - A score is a whole number of 64 bits, and higher is better.
-- Players, runs and boards are ids that are compared byte for byte. So `player` should be an account's
-  id, and not a name that can be typed in two ways.
+- Players, runs, boards and rulings are ids that are compared byte for byte. So `player` should be an
+  account's id, and not a name that can be typed in two ways.
 - Ids and replays are never altered, so one that has half a surrogate pair is refused. Send binary
   moves in an encoding such as Base64.
 - A run that names an unknown board is refused whole. One that's late for some of its boards counts
   on the rest, and one that's late for all of them is refused.
 - A run's id can't be used for a different submission, and a board can't be reopened or have its
   number of prizes changed.
-- A board with fewer genuine players than prizes is final with fewer winners.
+- A board with fewer genuine players than prizes is final with fewer winners. So a ruling that
+  excludes a closed board's last run makes it final with none, and a lift can't undo that.
+- To replace a ruling, send the new one before the lift, or a board may become final between them.
+- A ban or strike that's sent again gets the `late_for` of that moment, even if it has been lifted.
 - A blank line gets no reply, but counts in the line numbers, which begin at 1 in each run of the
   worker. Unknown fields are ignored.
 - A refusal isn't remembered. So a line that came before its board was opened can be accepted when
@@ -47,11 +50,12 @@
 - Lines that arrive together share one update of the standings.
 - Open boards' leaders are checked too, but closed boards go first, and then whichever run has waited
   longest. A helper stays idle rather than check a fallback ahead of time.
-- A check goes ahead if its run is displaced after it's handed out, even by lines that were already
-  waiting. The verdict is kept in case the run comes back. A check is only stopped by its time limit,
-  or by the worker's exit.
+- A check goes ahead if its run is displaced or excluded after it's handed out, even by lines that
+  were already waiting. The verdict is kept in case the run comes back. A check is only stopped by its
+  time limit, or by the worker's exit, which doesn't wait for a run that has no place.
 - After a crash, a run waits 1 s, and twice as long each time up to 5 minutes. After five crashes it
-  no longer goes ahead of open boards. A restart forgets these counts.
+  no longer goes ahead of open boards. A restart forgets these counts, but a ruling or a lift doesn't.
+- A run's fifth crash prints `stuck` even if the run was displaced or excluded during that check.
 - A checker that can't be started, times out, prints over 1 MiB or leaves a process running has
   crashed. It can't be started if it's inside the state folder, or if `--helpers` has used up the
   worker's open files.

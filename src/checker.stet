@@ -15,7 +15,11 @@ data Question is Json { run: Text, player: Text, score: Int, replay: Text }
 
 // What came of checking the run with this id. Only `check` makes one, so no other code can make up
 // a verdict, or move one to another run.
-pub type Finding { pub readonly run: Text, pub readonly outcome: Outcome }
+pub type Finding {
+  pub readonly run: Text,
+  pub readonly player: Text,
+  pub readonly outcome: Outcome,
+}
 
 spec fn asks_about(input: [u8], run: Run) -> Bool {
   json.means(input, Question {
@@ -32,7 +36,7 @@ const max_output_bytes = 1 << 20
 pub fn Checker.check(self, run: Run) -> Finding {
   // The checker is asked about this run and no other, and its answer is filed under this run's id.
   claim before exec.run(_, _, _, _, given, _) { given is some(asked) and asks_about(asked, run) }
-  claim result.run == run.id
+  claim result.run == run.id and result.player == run.player
   claim if result.outcome is :judged(verdict) {
     last exec.run returned ended and outcome_of(ended) == :judged(verdict)
   }
@@ -51,10 +55,10 @@ pub fn Checker.check(self, run: Run) -> Finding {
   program = @program.setting()
   input = json.encode(question) + "\n"
   ended = exec.run("{program}", options, @timeout, max_output_bytes, input.bytes) catch e {
-    return Finding { run: run.id, outcome: :crashed("{e}") }
+    return Finding { run: run.id, player: run.player, outcome: :crashed("{e}") }
   }
 
-  Finding { run: run.id, outcome: outcome_of(ended) }
+  Finding { run: run.id, player: run.player, outcome: outcome_of(ended) }
 }
 
 // No exit code can stand for "invalid", since a program that crashes may exit with any of them.

@@ -104,6 +104,13 @@ pub fn Desk.receive_verdict(edit self, run: Str, verdict: Verdict) {
   @apply(:judge(run, verdict)) catch _ { panic("only accepted runs are checked") }
 }
 
+pub fn Desk.announce_stuck(edit self, run: Str, player: Str) {
+  claim identical(@contest, old @contest)
+  claim @replies == old @replies + protocol.stuck(run, player)
+
+  @replies += protocol.stuck(run, player)
+}
+
 fn Desk.refuse(edit self, reason: Str) { @replies += protocol.refused(@lines_read, reason) }
 
 fn Desk.apply(edit self, change: Change) {

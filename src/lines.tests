@@ -27,6 +27,10 @@ data Reply is Json { line: Int, late_for: List<Text> = [] }
 fn summarize_line(line: Str) -> Text {
   message = json.parse(line)
   kind = message.at("type").text()
+  if kind == "stuck" {
+    return "stuck {message.at("run").text()} by {message.at("player").text()}"
+  }
+
   if kind != "standings" {
     reply = json.decode<Reply>(line)
     return "{kind} {reply.line}{reply.late_for.map(board => " late for {board}").join("")}"

@@ -128,6 +128,7 @@ test "a run that always crashes the checker holds up only its own board" with sc
     result = run_command("{arguments} --helpers 1", input: input)
     expect standings_in(result.stdout) == ["daily closed: a?", "Huế closed: b?", "Huế final: b"]
     expect result.exit_code == 3 and Replays.runs() == "a b a a a a"
+    expect summarize(result.stdout).last() == "stuck a by Lan"
     expect result.stderr.ends_with("scores: the checker keeps crashing on these runs: a\n")
   })
 }
@@ -138,6 +139,32 @@ test "while the input is open, a stuck run is tried until the checker works" wit
     script = "crash ".repeat(8) + "genuine"
     process.type_text(open("daily", 1) + submit("a", "Lan", 9, "daily", script) + close("daily"))
     expect becomes_true(10m, () => standings_in(process.stdout()).has("daily final: a"))
+  })
+}
+
+fn stuck_in(output: Str) -> List<Text> {
+  summarize(output).filter(line => line.starts_with("stuck"))
+}
+
+test "a run is announced as stuck once, on its fifth crash since the worker started"
+    with scenarios {
+  with_tool(() => {
+    for _ in 0..2 {
+      process = start_command(arguments)
+      process.type_text(open("daily", 1) + submit("a", "Lan", 9, "daily", "crash"))
+
+      // Five checks take 50 s, and the pauses between them 15 s.
+      wait(64s)
+      expect stuck_in(process.stdout()) == []
+      wait(2s)
+      expect stuck_in(process.stdout()) == ["stuck a by Lan"]
+
+      wait(30m)
+      process.close_input()
+      expect process.wait_for_exit(1s) == 3
+      expect stuck_in(process.stdout()) == ["stuck a by Lan"]
+      expect standings_in(process.stdout()) == ["daily open: a?"]
+    }
   })
 }
 

@@ -68,11 +68,12 @@ pub fn read_change(line: [u8]) -> Change {
   }
 }
 
-type Message = accepted(Accepted) | refused(Refused) | standings(BoardStandings)
+type Message = accepted(Accepted) | refused(Refused) | standings(BoardStandings) | stuck(Stuck)
 data Accepted { line: Int, late_for: List<Text>? }
 data Refused { line: Int, reason: Text }
 data BoardStandings { board: Text, stage: Stage, places: List<Row> }
 data Row { player: Text, score: Int, run: Text, verified: Bool }
+data Stuck { run: Text, player: Text }
 
 Message is Json { tag = :member("type") }
 
@@ -93,6 +94,12 @@ pub fn refused(line: Int, reason: Str) -> Text {
   claim json.means(result, Message.refused(Refused { line, reason }))
 
   Message.refused(Refused { line, reason }).line()
+}
+
+pub fn stuck(run: Str, player: Str) -> Text {
+  claim json.means(result, Message.stuck(Stuck { run, player }))
+
+  Message.stuck(Stuck { run, player }).line()
 }
 
 spec fn BoardStandings.shows(self, board_name: Str, current: Standings) -> Bool {

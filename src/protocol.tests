@@ -37,6 +37,7 @@ test "each kind of line is written" {
   expect accepted(1, []) == `{"type":"accepted","line":1}` + "\n"
   expect accepted(2, ["daily"]) == `{"type":"accepted","line":2,"late_for":["daily"]}` + "\n"
   expect refused(3, "no") == `{"type":"refused","line":3,"reason":"no"}` + "\n"
+  expect stuck("r7", "Minh") == `{"type":"stuck","run":"r7","player":"Minh"}` + "\n"
 }
 
 test "an id with half a surrogate pair is refused, so that two ids never read alike" {

@@ -77,14 +77,23 @@ pub fn Schedule.finish(edit self, run: Str) {
   @tickets.swap_remove(run)
 }
 
-// Frees the helper, and holds the run back for longer after each crash.
-pub fn Schedule.retry_later(edit self, run: Str, now: MonotonicTime) {
+pub spec fn Schedule.crashes_of(self, run: Text) -> Int { @tickets.get(run)?.crashes else 0 }
+
+// Frees the helper, and holds the run back for longer after each crash. Returns true if this is the
+// crash that makes it stuck.
+pub fn Schedule.retry_later(edit self, run: Str, now: MonotonicTime) -> Bool {
+  claim result == (@crashes_of(run) == 5)
+  claim every id: Text {
+    @crashes_of(id) == (old self).crashes_of(id) + if id == run { 1 } else { 0 }
+  }
+
   claim every id: Text { @running.has(id) == ((old @running).has(id) and id != run) }
 
   @running.swap_remove(run)
   edit ticket = @tickets[run]
   ticket.crashes += 1
   ticket.ready_at = now + backoff.delay_after(ticket.crashes, first_pause, longest_pause)
+  ticket.crashes == crashes_until_stuck
 }
 
 // Returns how long it is until one of these runs is no longer held back.

@@ -37,7 +37,7 @@ test "the pause after a crash doubles, up to five minutes" {
   expect schedule.start_all(needs, now) == "a"
   for pause in [1s, 2s, 4s, 8s, 16s, 32s, 64s, 128s, 256s, 5m, 5m] {
     expect schedule.time_until_retry(needs, now) == forever
-    schedule.retry_later("a", now)
+    _ = schedule.retry_later("a", now)
     expect schedule.time_until_retry(needs, now) == pause
     expect schedule.start_all(needs, now + pause - 1ms) == ""
 
@@ -53,7 +53,7 @@ test "runs that always hang the checker don't keep it from an open board for goo
     started = schedule.start_all(needs, now)
     turns += started
     now += 10m
-    schedule.retry_later(started, now)
+    _ = schedule.retry_later(started, now)
   }
 
   expect turns == "abababababcab"

@@ -169,6 +169,20 @@ fn Coordinator.receive(edit self, take news: News) {
     Desk.receive_verdict(_, finding.run, verdict) called
   }
 
+  // A run is announced as stuck on its fifth crash, and on no other news.
+  claim Desk.announce_stuck.calls.size
+    == if old news is :checked(finding)
+        and finding.outcome is :crashed(_)
+        and @schedule.crashes_of(finding.run) == 5 {
+          1
+        } else {
+          0
+        }
+
+  claim before Desk.announce_stuck(_, run, player) {
+    old news is :checked(finding) and finding.run == run and finding.player == player
+  }
+
   // Lines are taken in the order that they came, which is what decides a tie.
   claim before Desk.receive_line(_, line) {
     old news is :lines(lines) and lines.get(Desk.receive_line.calls.size) == line
@@ -198,7 +212,8 @@ fn Coordinator.receive(edit self, take news: News) {
       }
       :crashed(reason) => {
         Log.line("scores: no verdict on run {finding.run}: {system.unquoted_line(reason)}")
-        @schedule.retry_later(finding.run, Clock.monotonic())
+        is_newly_stuck = @schedule.retry_later(finding.run, Clock.monotonic())
+        if is_newly_stuck { @desk.announce_stuck(finding.run, finding.player) }
       }
     }
   }

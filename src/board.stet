@@ -1,35 +1,33 @@
 // One leaderboard. It keeps every run that was entered, so a player's lesser runs are still there
 // when a better one proves false.
-import sorted
+import ./ladder { Ladder, sort_key }
 import ./ranking { Entry, Run }
 import ./verdicts { Verdicts }
 
 pub type Prizes = Int where it >= 1
 
-// Ascending keys put the best entry first.
-type SortKey = (Int, Int)
-
-fn sort_key(entry: Entry) -> SortKey {
-  (-1 - entry.run.score, entry.number)  // Unlike plain negation, this can't overflow.
-}
-
 pub type Board {
   pub readonly prizes: Prizes,
   pub readonly is_closed: Bool = false,
-  by_rank: sorted.SortedMap<SortKey, Entry>,
+  // Only each player's best run is ranked against the others, so a flood of lesser runs doesn't
+  // slow down the standings.
+  by_player: Map<Text, Ladder> = Map(),
+  bests: Ladder = Ladder.new(),
 }
-  claim @by_rank.is_valid()
-  claim every row in @by_rank.entries() { row.key == sort_key(row.value) }
 
 pub fn Board.new(prizes: Prizes) -> Board {
   claim result.prizes == prizes and not result.is_closed and result.entries().is_empty()
 
-  Board { prizes, by_rank: sorted.SortedMap.new() }
+  Board { prizes }
 }
 
-pub spec fn Board.entries(self) -> [Entry] { @by_rank.entries().map(row => row.value) }
+pub spec fn Board.entries(self) -> [Entry] {
+  @by_player.entry_list().flat_map(own => own.value.entries())
+}
 
-pub fn Board.has(self, entry: Entry) -> Bool { @by_rank.has(sort_key(entry)) }
+pub fn Board.has(self, entry: Entry) -> Bool {
+  @by_player.get(entry.run.player) is some(own) and own.has(entry)
+}
 
 pub fn Board.enter(edit self, entry: Entry) {
   proved require not @is_closed
@@ -39,7 +37,15 @@ pub fn Board.enter(edit self, entry: Entry) {
   claim every other in (old self).entries() { @entries().has(other) }
   claim every other in @entries() { other == entry or (old self).entries().has(other) }
 
-  _ = @by_rank.put(sort_key(entry), entry)
+  edit own = @by_player.get_or_insert_by(entry.run.player, Ladder.new)
+  best = own.best()
+  own.add(entry)
+  if best is some(previous) {
+    if sort_key(previous) < sort_key(entry) { return }
+    @bests.remove(previous)
+  }
+
+  @bests.add(entry)
 }
 
 pub fn Board.close(edit self) {
@@ -117,41 +123,27 @@ pub fn Board.standings(self, verdicts: Verdicts) -> Standings {
 fn Board.leaders(self, refuted: Set<Text>) -> List<Entry> {
   claim ranking.is_ranking(result, @prizes, @entries(), refuted)
 
-  spec entries = @entries()
-  proof @entries_are_best_first()
-  var places = List<Entry>(), placed_players = Set<Text>()
-  for at, row in @by_rank.iter() {
-    invariant at <= entries.size and _rest.entries() == @by_rank.entries()[at..]
-    invariant places.size <= @prizes and ranking.is_in_order(places)
-    invariant every place in places {
-      every later in at..entries.size { ranking.beats(place, entries[later]) }
-    }
-
-    invariant every place in places { placed_players.has(place.run.player) }
-    invariant every player in placed_players {
-      any place in places { place.run.player == player }
-    }
-
-    invariant every earlier in 0..at {
-      refuted.has(entries[earlier].run.id) or ranking.is_represented(entries[earlier], places)
-    }
-
-    if places.size == @prizes { break }
-
-    entry = row.value
-    prove entry == entries[at]
-    if placed_players.has(entry.run.player) or refuted.has(entry.run.id) { continue }
-    placed_players.add(entry.run.player)
-    places.push(entry)
+  var places = List<Entry>()
+  for row in @bests.rows() {
+    top = row.value
+    if places.size == @prizes and sort_key(places[@prizes - 1]) < sort_key(top) { break }
+    if @contender(top, refuted) is some(entry) { admit(edit places, entry, @prizes) }
   }
 
   places
 }
 
-proof fn Board.entries_are_best_first(self) {
-  claim every later in 0..@entries().size {
-    every earlier in 0..later { ranking.beats(@entries()[earlier], @entries()[later]) }
+// Returns the best run that counts, of the player whose best of all is `top`.
+fn Board.contender(self, top: Entry, refuted: Set<Text>) -> Entry? {
+  if not refuted.has(top.run.id) { return top }
+  for row in @by_player[top.run.player].rows() {
+    if not refuted.has(row.value.run.id) { return row.value }
   }
 
-  @by_rank.is_ascending_when_valid()
+  none
+}
+
+fn admit(edit places: List<Entry>, entry: Entry, prizes: Prizes) {
+  places.insert(places.partition_point(place => sort_key(place) < sort_key(entry)), entry)
+  places.truncate(prizes)
 }

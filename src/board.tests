@@ -32,6 +32,11 @@ test "a false run gives way to its player's next one, or to another player" {
   expect leaders_without(board, ["r0", "r1", "r2", "r3", "r4"]) == ""
 }
 
+test "fallbacks are ranked among themselves, and against other players' best runs" {
+  board = board_of(3, [("Lan", 2), ("Lan", 9), ("Minh", 8), ("Minh", 4), ("An", 4), ("Hoa", 2)])
+  expect leaders_without(board, ["r1", "r2"]) == "r3 r4 r0"
+}
+
 test "scores at the ends of the range keep their order" {
   board = board_of(3, [("Lan", Int.min_value()), ("Minh", Int.max_value()), ("An", 0)])
   expect leaders_without(board, []) == "r1 r2 r0"

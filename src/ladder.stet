@@ -1,0 +1,61 @@
+// Entries in order of rank, with the best first.
+import sorted
+import ./ranking { Entry }
+
+// Ascending keys put the best entry first.
+pub type SortKey = (Int, Int)
+
+pub fn sort_key(entry: Entry) -> SortKey {
+  (-1 - entry.run.score, entry.number)  // Unlike plain negation, this can't overflow.
+}
+
+pub type Ladder { by_rank: sorted.SortedMap<SortKey, Entry> }
+  claim @by_rank.is_valid()
+  claim every row in @by_rank.entries() { row.key == sort_key(row.value) }
+
+pub fn Ladder.new() -> Ladder {
+  claim result.entries().is_empty()
+
+  Ladder { by_rank: sorted.SortedMap.new() }
+}
+
+pub spec fn Ladder.entries(self) -> [Entry] { @by_rank.entries().map(row => row.value) }
+
+pub fn Ladder.has(self, entry: Entry) -> Bool { @by_rank.has(sort_key(entry)) }
+
+pub fn Ladder.rows(self) -> sorted.Iter<SortKey, Entry> {
+  claim result.entries().map(row => row.value) == @entries()
+
+  @by_rank.iter()
+}
+
+pub fn Ladder.best(self) -> Entry? {
+  claim result == @entries().first()
+
+  @by_rank.first()?.value
+}
+
+pub fn Ladder.add(edit self, entry: Entry) {
+  proved require every other in @entries() { other.number != entry.number }
+  claim @entries().has(entry)
+  claim every other in (old self).entries() { @entries().has(other) }
+  claim every other in @entries() { other == entry or (old self).entries().has(other) }
+
+  _ = @by_rank.put(sort_key(entry), entry)
+}
+
+pub fn Ladder.remove(edit self, entry: Entry) {
+  proved require @entries().has(entry)
+  claim every other in (old self).entries() { other == entry or @entries().has(other) }
+  claim every other in @entries() { other != entry and (old self).entries().has(other) }
+
+  _ = @by_rank.remove(sort_key(entry))
+}
+
+pub proof fn Ladder.entries_are_best_first(self) {
+  claim every later in 0..@entries().size {
+    every earlier in 0..later { ranking.beats(@entries()[earlier], @entries()[later]) }
+  }
+
+  @by_rank.is_ascending_when_valid()
+}

@@ -1,0 +1,119 @@
+// The organizers' bans and strikes, by ruling id.
+import ./ranking { Run }
+
+// A ruling against a player is a ban, and one against a run is a strike.
+pub type Target = player(Text) | run(Text)
+
+pub fn Target.covers(self, run: Run) -> Bool {
+  claim result == (self == :player(run.player) or self == :run(run.id))
+
+  match self {
+    :player(player) => run.player == player
+    :run(id) => run.id == id
+  }
+}
+
+pub type Rulings {
+  // Lifted rulings stay here, so that sending one again can't bring it back.
+  pub readonly targets: Map<Text, Target> = Map(),
+  // The ids of those in force, by player and by run.
+  bans: Map<Text, List<Text>> = Map(),
+  strikes: Map<Text, List<Text>> = Map(),
+}
+  claim every player, ids in @bans {
+    every id in ids { @targets.get(id) == Target.player(player) }
+  }
+  claim every run, ids in @strikes {
+    every id in ids { @targets.get(id) == Target.run(run) }
+  }
+
+pub fn Rulings.new() -> Rulings {
+  claim result.targets.is_empty()
+
+  Rulings {}
+}
+
+// The ids of the rulings in force against the target, oldest first.
+pub spec fn Rulings.against(self, target: Target) -> [Text] {
+  match target {
+    :player(player) => @bans.get(player) else []
+    :run(run) => @strikes.get(run) else []
+  }
+}
+
+pub spec fn Rulings.is_in_force(self, id: Text) -> Bool {
+  @targets.get(id) is some(target) and @against(target).has(id)
+}
+
+pub spec fn Rulings.exclude(self, run: Run) -> Bool {
+  not @against(:player(run.player)).is_empty() or not @against(:run(run.id)).is_empty()
+}
+
+pub fn Rulings.is_banned(self, player: Str) -> Bool {
+  claim result == not @against(:player(player)).is_empty()
+
+  @bans.get(player) is some(ids) and not ids.is_empty()
+}
+
+pub fn Rulings.is_struck(self, run: Str) -> Bool {
+  claim result == not @against(:run(run)).is_empty()
+
+  @strikes.get(run) is some(ids) and not ids.is_empty()
+}
+
+pub fn Rulings.add(edit self, id: Text, target: Target) {
+  proved require not @targets.has(id)
+  claim every other: Text {
+    @targets.get(other) == if other == id { some(target) } else { (old @targets).get(other) }
+  }
+
+  claim @against(target) == (old self).against(target) + [id]
+  claim every other: Target {
+    other == target or @against(other) == (old self).against(other)
+  }
+
+  @targets[id] = target
+  match target {
+    :player(player) => @bans.get_or_insert(player, []).push(id)
+    :run(run) => @strikes.get_or_insert(run, []).push(id)
+  }
+}
+
+// Returns false if the ruling had been lifted already.
+pub fn Rulings.lift(edit self, id: Text) -> Bool {
+  proved require @targets.has(id)
+  claim result == (old self).is_in_force(id)
+  claim result or identical(self, old self)
+  claim identical(@targets, old @targets)
+  claim every target: Target {
+    @against(target) == (old self).against(target).filter(other => other != id)
+  }
+
+  match @targets[id] {
+    :player(player) => remove_id(edit @bans, player, id)
+    :run(run) => remove_id(edit @strikes, run, id)
+  }
+}
+
+fn remove_id(edit in_force: Map<Text, List<Text>>, key: Text, id: Text) -> Bool {
+  if not (in_force.get(key) is some(ids) and ids.has(id)) { return false }
+  in_force[key].retain(other => other != id)
+  true
+}
+
+test "a player stays banned until each of their bans is lifted" {
+  var rulings = Rulings.new()
+  rulings.add("c1", :player("Minh"))
+  rulings.add("c2", :player("Minh"))
+  expect rulings.lift("c1") and not rulings.lift("c1") and rulings.is_banned("Minh")
+  expect rulings.lift("c2") and not rulings.is_banned("Minh")
+}
+
+test "a player and a run that share an id are ruled on apart" {
+  var rulings = Rulings.new()
+  rulings.add("c1", :run("x"))
+  expect rulings.is_struck("x") and not rulings.is_banned("x")
+
+  rulings.add("c2", :player("x"))
+  expect rulings.lift("c1") and rulings.is_banned("x") and not rulings.is_struck("x")
+}

@@ -13,7 +13,9 @@ fn board_of(prizes: Prizes, runs: [(Str, Int)]) -> Board {
 
 fn ids_of(entries: [Entry]) -> Text { entries.map(entry => entry.run.id).join(" ") }
 
-fn leaders_without(board: Board, refuted: [Text]) -> Text { ids_of(board.leaders(Set.of(refuted))) }
+fn leaders_without(board: Board, refuted: [Text]) -> Text {
+  ids_of(board.leaders(board.prizes, Set.of(refuted), Rulings.new()))
+}
 
 test "the highest scores lead, and a tie goes to the earlier submission" {
   board = board_of(3, [("Lan", 5), ("Minh", 9), ("An", 5), ("Hoa", 5)])
@@ -46,21 +48,21 @@ test "a board is final once it's closed and its leaders are verified" {
   var board = board_of(2, [("Lan", 9), ("Minh", 8), ("An", 7), ("Hoa", 6)])
   var verdicts = Verdicts.new()
   verdicts.record("r0", :valid)
-  expect board.standings(verdicts).stage == :open
+  expect board.standings(verdicts, Rulings.new()).stage == :open
 
   board.close()
   verdicts.record("r1", :invalid)
-  expect board.standings(verdicts).stage == :closed
+  expect board.standings(verdicts, Rulings.new()).stage == :closed
 
   verdicts.record("r2", :valid)
-  expect board.standings(verdicts).stage == :final  // Hoa's run was never checked.
+  expect board.standings(verdicts, Rulings.new()).stage == :final  // Hoa's run was never checked.
 }
 
 test "an open board isn't final, and a closed one without runs is" {
   var board = board_of(1, [])
-  expect board.standings(Verdicts.new()).stage == :open
+  expect board.standings(Verdicts.new(), Rulings.new()).stage == :open
   board.close()
-  expect board.standings(Verdicts.new()) == Standings { stage: :final, places: [] }
+  expect board.standings(Verdicts.new(), Rulings.new()) == Standings { stage: :final, places: [] }
 }
 
 // The ranges are narrow so that players repeat and scores tie.
@@ -90,13 +92,14 @@ test "checking only the leaders, in any order, finds the true winners" (
     board_of(prizes, attempts.map(attempt => (names[attempt.player - 1], Int(attempt.score))))
   var verdicts = Verdicts.new()
   board.close()
-  while board.standings(verdicts).stage is not :final {
-    unchecked = board.standings(verdicts).places.filter(place => not place.is_verified)
+  while board.standings(verdicts, Rulings.new()).stage is not :final {
+    unchecked =
+      board.standings(verdicts, Rulings.new()).places.filter(place => not place.is_verified)
     entry = unchecked[Sim.below(unchecked.size)].entry
     verdicts.record(entry.run.id, if attempts[entry.number].is_genuine { :valid } else { :invalid })
   }
 
-  winners = board.standings(verdicts).places.map(place => place.entry.number)
+  winners = board.standings(verdicts, Rulings.new()).places.map(place => place.entry.number)
   expect winners == winners_if_all_were_checked(prizes, attempts)
   expect verdicts.verified.size == winners.size  // No other genuine run took up a check.
 }

@@ -1,7 +1,8 @@
-// All the boards, runs and verdicts. They only change through `apply`, so the same changes in the
-// same order always rebuild the same contest.
+// All the boards, runs, verdicts and rulings. They only change through `apply`, so the same changes
+// in the same order always rebuild the same contest.
 import ./board { Board, Prizes, Standings }
 import ./ranking { Entry, Run }
+import ./rulings { Rulings, Target }
 import ./verdicts { Verdict, Verdicts }
 
 pub data Submission { run: Run, boards: List<Text> }
@@ -11,6 +12,8 @@ pub type Change =
   | submit(Submission)
   | close(board: Text)
   | judge(run: Text, verdict: Verdict)
+  | exclude(ruling: Text, target: Target)
+  | lift(ruling: Text)
 
 // A change that was made before is a repeat. It's harmless, so a sender can retry after a crash.
 pub type Effect = changed | repeat
@@ -21,6 +24,8 @@ pub type Refusal =
   | id_taken
   | no_open_board
   | unknown_run(Text)
+  | ruling_id_taken
+  | unknown_ruling(Text)
 
 Refusal is Shown {
   fn text(self) -> Text {
@@ -31,6 +36,8 @@ Refusal is Shown {
       :id_taken => "a different submission has this run's id"
       :no_open_board => "the run names no board that's still open"
       :unknown_run(id) => "there's no run with the id {id}"
+      :ruling_id_taken => "a different ruling has this id"
+      :unknown_ruling(id) => "there's no ruling with the id {id}"
     }
   }
 }
@@ -41,6 +48,7 @@ data Accepted { entry: Entry, boards: List<Text> }
 pub type Contest {
   pub readonly boards: Map<Text, Board> = Map(),
   pub readonly verdicts: Verdicts = Verdicts.new(),
+  pub readonly rulings: Rulings = Rulings.new(),
   runs: Map<Text, Accepted> = Map(),
 }
   // The next run's number is later than all the others, so it loses any tie.
@@ -78,6 +86,8 @@ pub spec fn Contest.reflects(self, change: Change) -> Bool {
       and accepted.boards == sent.boards
     :close(name) => @boards.get(name) is some(named) and named.is_closed
     :judge(run, _) => @verdicts.has(run)
+    :exclude(id, target) => @rulings.targets.get(id) == target
+    :lift(id) => @rulings.targets.has(id) and not @rulings.is_in_force(id)
   }
 }
 
@@ -90,6 +100,9 @@ pub spec fn Contest.is_ready_for(self, change: Change) -> Bool {
       and any name in sent.boards { @is_open(name) }
     :close(name) => @is_open(name)
     :judge(run, _) => @runs.has(run) and not @verdicts.has(run)
+    :exclude(id, target) => not @rulings.targets.has(id)
+      and if target is :run(run) { @runs.has(run) }
+    :lift(id) => @rulings.is_in_force(id)
   }
 }
 
@@ -164,6 +177,8 @@ pub fn Contest.apply(edit self, change: Change) -> Effect {
     :submit(submission) => @submit(submission)
     :close(name) => @close(name)
     :judge(run, verdict) => @judge(run, verdict)
+    :exclude(id, target) => @exclude(id, target)
+    :lift(id) => @lift(id)
   }
 }
 
@@ -295,9 +310,51 @@ fn Contest.judge(edit self, run: Text, verdict: Verdict) -> Effect {
   :changed
 }
 
+fn Contest.exclude(edit self, id: Text, target: Target) -> Effect {
+  if @rulings.targets.get(id) is some(earlier) {
+    if earlier != target { fail Refusal.ruling_id_taken }
+    return :repeat
+  }
+
+  if target is :run(run) and not @runs.has(run) { fail Refusal.unknown_run(run) }
+  @seal_final_boards(target)
+  @rulings.add(id, target)
+  :changed
+}
+
+fn Contest.lift(edit self, id: Text) -> Effect {
+  target = @rulings.targets.get(id) else fail Refusal.unknown_ruling(id)
+  if not @rulings.ids_against(target).has(id) { return :repeat }
+  @seal_final_boards(target)
+  @rulings.lift(id)
+  :changed
+}
+
+// This has to come before the rulings change, while the boards still show their winners.
+fn Contest.seal_final_boards(edit self, target: Target) {
+  for name in @boards_of(target) { @boards[name].seal_if_final(@verdicts, @rulings) }
+}
+
+// Returns the boards where the target's player has a run, in order of opening.
+fn Contest.boards_of(self, target: Target) -> List<Text> {
+  player = match target {
+    :player(banned) => banned
+    :run(run) => @runs[run].entry.run.player
+  }
+
+  @boards.filter_map((name, each) => if each.has_player(player) { name } else { none })
+}
+
+spec fn Contest.is_on(self, target: Target, name: Text) -> Bool {
+  @boards.get(name) is some(named) and match target {
+    :player(player) => named.has_player(player)
+    :run(run) => @runs.get(run) is some(accepted) and named.has_player(accepted.entry.run.player)
+  }
+}
+
 pub spec fn Contest.has_standings(self, name: Text, shown: Standings) -> Bool {
   opaque
-  @boards.get(name) is some(named) and named.has_standings(@verdicts, shown)
+  @boards.get(name) is some(named) and named.has_standings(@verdicts, @rulings, shown)
 }
 
 // The run is in a prize position on that board, and has no verdict.
@@ -321,14 +378,14 @@ pub proof fn Contest.standings_tell_what_needs_a_check(self, name: Text, shown: 
   prove every other: Standings {
     if @has_standings(name, other) { other == shown }
   } by {
-    @boards[name].standings_are_unique(@verdicts, other, shown)
+    @boards[name].standings_are_unique(@verdicts, @rulings, other, shown)
   }
 }
 
 pub fn Contest.standings(self, name: Str) -> Standings {
   claim @has_standings(name, result)
 
-  @boards[name].standings(@verdicts)
+  @boards[name].standings(@verdicts, @rulings)
 }
 
 // Returns the boards that an accepted run named and doesn't count on, since they had closed.
@@ -343,6 +400,8 @@ pub spec fn Contest.may_affect(self, change: Change, name: Text) -> Bool {
     :open(named, _) | :close(named) => named == name
     :submit(sent) => sent.boards.has(name)
     :judge(run, _) => @runs.get(run) is some(accepted) and accepted.boards.has(name)
+    :exclude(_, target) => @is_on(target, name)
+    :lift(id) => @rulings.targets.get(id) is some(target) and @is_on(target, name)
   }
 }
 
@@ -354,19 +413,27 @@ pub fn Contest.boards_affected_by(self, change: Change) -> List<Text> {
     :open(name, _) | :close(name) => [name]
     :submit(submission) => submission.boards
     :judge(run, _) => @runs[run].boards
+    :exclude(_, target) => @boards_of(target)
+    :lift(id) => @boards_of(@rulings.targets[id])
   }
 }
 
 // Together with the claims of `apply`, this says that no change alters a final board's winners.
-pub proof fn final_standings_stay(was: Board, earlier: Verdicts, now: Board, later: Verdicts) {
+pub proof fn final_standings_stay(
+  was: Board,
+  earlier: Verdicts,
+  now: Board,
+  later: Verdicts,
+  rulings: Rulings,
+) {
   require keeps(was, now), later.include(earlier)
-  claim if was.standings(earlier).stage == :final {
-    now.standings(later).stage == :final
-      and now.standings(later).entries() == was.standings(earlier).entries()
+  claim if was.standings(earlier, rulings).stage == :final {
+    now.standings(later, rulings).stage == :final
+      and now.standings(later, rulings).entries() == was.standings(earlier, rulings).entries()
   }
 
-  before = was.standings(earlier)
-  after = now.standings(later)
+  before = was.standings(earlier, rulings)
+  after = now.standings(later, rulings)
   if before.stage == :final {
     // The later verdicts are one of the ways that checking could have turned out.
     prove earlier.allow(later.refuted)
@@ -374,7 +441,7 @@ pub proof fn final_standings_stay(was: Board, earlier: Verdicts, now: Board, lat
       before.entries(),
       after.entries(),
       was.prizes,
-      was.entries(),
+      was.eligible(rulings),
       later.refuted,
     )
   }

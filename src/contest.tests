@@ -75,3 +75,84 @@ test "a verdict that comes before its run is refused, and doesn't count later" {
   _ = contest.apply(:close("daily"))
   expect contest.standings("daily").stage == :closed
 }
+
+// Lan leads Minh on a tie, and both are verified. Lan also has a lesser run that's unchecked.
+fn two_verified_players() -> Contest {
+  var contest = daily_and_weekly()
+  _ = contest.apply(submission("a", "Lan", 9, ["weekly", "daily"]))
+  _ = contest.apply(submission("b", "Minh", 9, ["daily", "weekly"]))
+  _ = contest.apply(submission("c", "Lan", 7, ["daily", "weekly"]))
+  _ = contest.apply(:judge("a", :valid))
+  _ = contest.apply(:judge("b", :valid))
+  contest
+}
+
+test "a run comes back, to its old place in a tie, once no ruling excludes it" {
+  var contest = two_verified_players()
+  _ = contest.apply(:exclude("c1", :run("a")))
+  expect contest.leaders_of("weekly") == "b c"
+  _ = contest.apply(:exclude("c2", :player("Lan")))
+  expect contest.leaders_of("weekly") == "b"
+  _ = contest.apply(:lift("c1"))
+  expect contest.leaders_of("weekly") == "b"
+  _ = contest.apply(:lift("c2"))
+  expect contest.leaders_of("weekly") == "a b"
+}
+
+test "a ban covers later runs, and once it's lifted it stays so" {
+  var contest = daily_and_weekly()
+  _ = contest.apply(:exclude("c1", :player("Bot")))
+  expect contest.apply(submission("a", "Bot", 9, ["daily"])) == :changed
+  expect contest.leaders_of("daily") == ""
+
+  expect contest.apply(:lift("c1")) == :changed
+  expect contest.apply(:exclude("c1", :player("Bot"))) == :repeat
+  expect contest.apply(:lift("c1")) == :repeat
+  expect contest.leaders_of("daily") == "a"
+}
+
+test "a taken id is refused ahead of an unknown run, and a refusal takes no id" {
+  var contest = two_verified_players()
+  expect contest.apply(:exclude("c1", :run("z"))) fails :unknown_run("z")
+  expect contest.apply(:lift("c1")) fails :unknown_ruling("c1")
+  expect contest.apply(:exclude("c1", :player("a"))) == :changed
+  expect contest.apply(
+    :exclude("c1", each(Target.player("An"), :run("a"), :run("z")))
+  ) fails :ruling_id_taken
+}
+
+test "a ruling doesn't change a final board" {
+  var contest = two_verified_players()
+  _ = contest.apply(:close("daily"))
+  _ = contest.apply(:exclude("c1", each(Target.player("Lan"), :run("a"))))
+  expect contest.leaders_of("daily") == "a" and contest.standings("daily").stage == :final
+}
+
+test "a ruling can make a board final, and its lift is then too late" {
+  var contest = two_verified_players()
+  _ = contest.apply(submission("d", "Bot", 99, ["daily"]))
+  _ = contest.apply(:close("daily"))
+  _ = contest.apply(:exclude("c1", each(Target.player("Bot"), :run("d"))))
+  _ = contest.apply(:lift("c1"))
+  expect contest.leaders_of("daily") == "a" and contest.standings("daily").stage == :final
+}
+
+test "a lift can make a board final, and another ruling is then too late" {
+  var contest = two_verified_players()
+  _ = contest.apply(:exclude("c1", :run("a")))
+  _ = contest.apply(:close("weekly"))
+  expect contest.standings("weekly").stage == :closed
+
+  _ = contest.apply(:lift("c1"))
+  _ = contest.apply(:exclude("c2", :run("a")))
+  expect contest.leaders_of("weekly") == "a b" and contest.standings("weekly").stage == :final
+}
+
+test "a closed board whose only run is excluded is final without winners" {
+  var contest = daily_and_weekly()
+  _ = contest.apply(submission("a", "Bot", 9, ["daily"]))
+  _ = contest.apply(:close("daily"))
+  _ = contest.apply(:exclude("c1", :player("Bot")))
+  _ = contest.apply(:lift("c1"))
+  expect contest.standings("daily") == Standings { stage: :final, places: [] }
+}

@@ -49,6 +49,15 @@ pub spec fn Rulings.exclude(self, run: Run) -> Bool {
   not @against(:player(run.player)).is_empty() or not @against(:run(run.id)).is_empty()
 }
 
+pub fn Rulings.ids_against(self, target: Target) -> List<Text> {
+  claim result == @against(target)
+
+  match target {
+    :player(player) => @bans.get(player) else []
+    :run(run) => @strikes.get(run) else []
+  }
+}
+
 pub fn Rulings.is_banned(self, player: Str) -> Bool {
   claim result == not @against(:player(player)).is_empty()
 
@@ -79,34 +88,28 @@ pub fn Rulings.add(edit self, id: Text, target: Target) {
   }
 }
 
-// Returns false if the ruling had been lifted already.
-pub fn Rulings.lift(edit self, id: Text) -> Bool {
-  proved require @targets.has(id)
-  claim result == (old self).is_in_force(id)
-  claim result or identical(self, old self)
+pub fn Rulings.lift(edit self, id: Text) {
+  proved require @is_in_force(id)
   claim identical(@targets, old @targets)
   claim every target: Target {
     @against(target) == (old self).against(target).filter(other => other != id)
   }
 
   match @targets[id] {
-    :player(player) => remove_id(edit @bans, player, id)
-    :run(run) => remove_id(edit @strikes, run, id)
+    :player(player) => @bans[player].retain(other => other != id)
+    :run(run) => @strikes[run].retain(other => other != id)
   }
-}
-
-fn remove_id(edit in_force: Map<Text, List<Text>>, key: Text, id: Text) -> Bool {
-  if not (in_force.get(key) is some(ids) and ids.has(id)) { return false }
-  in_force[key].retain(other => other != id)
-  true
 }
 
 test "a player stays banned until each of their bans is lifted" {
   var rulings = Rulings.new()
   rulings.add("c1", :player("Minh"))
   rulings.add("c2", :player("Minh"))
-  expect rulings.lift("c1") and not rulings.lift("c1") and rulings.is_banned("Minh")
-  expect rulings.lift("c2") and not rulings.is_banned("Minh")
+  rulings.lift("c1")
+  expect rulings.is_banned("Minh") and rulings.ids_against(:player("Minh")) == ["c2"]
+
+  rulings.lift("c2")
+  expect not rulings.is_banned("Minh")
 }
 
 test "a player and a run that share an id are ruled on apart" {
@@ -115,5 +118,6 @@ test "a player and a run that share an id are ruled on apart" {
   expect rulings.is_struck("x") and not rulings.is_banned("x")
 
   rulings.add("c2", :player("x"))
-  expect rulings.lift("c1") and rulings.is_banned("x") and not rulings.is_struck("x")
+  rulings.lift("c1")
+  expect rulings.is_banned("x") and not rulings.is_struck("x")
 }

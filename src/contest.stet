@@ -394,6 +394,14 @@ pub fn Contest.boards_missed_by(self, run: Str) -> List<Text> {
   accepted.boards.filter(name => not @boards[name].has(accepted.entry))
 }
 
+// Returns the final boards where the player or run holds a prize, in order of opening.
+pub fn Contest.boards_won_by(self, target: Target) -> List<Text> {
+  @boards_of(target).filter(name => {
+    @boards[name].winners(@verdicts, @rulings) is some(winners)
+      and winners.any(winner => target.covers(winner.run.value))
+  })
+}
+
 // `apply` proves that a change leaves the standings of every other board as they were.
 pub spec fn Contest.may_affect(self, change: Change, name: Text) -> Bool {
   match change {

@@ -87,10 +87,10 @@ pub fn Desk.receive_line(edit self, line: [u8]) {
   change = protocol.read_change(line) catch e { return @refuse("{e}") }
   @apply(change) catch e { return @refuse("{e}") }
 
-  missed: List<Text> = if change is :submit(submission) {
-    @contest.boards_missed_by(submission.run.id)
-  } else {
-    []
+  missed: List<Text> = match change {
+    :submit(submission) => @contest.boards_missed_by(submission.run.id)
+    :exclude(_, target) => @contest.boards_won_by(target)
+    :open(_, _) | :close(_) | :judge(_, _) | :lift(_) => []
   }
 
   @replies += protocol.accepted(@lines_read, missed)

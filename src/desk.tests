@@ -1,4 +1,4 @@
-import ./lines { close, open, submit, summarize }
+import ./lines { ban, close, lift, open, strike, submit, summarize }
 
 fn Desk.report_after(edit self, input: Str) -> List<Text> {
   for line in input.lines() { @receive_line(line) }
@@ -44,4 +44,42 @@ test "a saved board whose name has U+FFFD can be closed, by the name that's publ
   _ = saved.apply(:open("Hu\u{fffd}", 1))
   var desk = Desk.new(saved)
   expect desk.report_after(close("Hu\u{fffd}")) == ["accepted 1", "Hu\u{fffd} final:"]
+}
+
+test "a ruling is late for the final boards where it names a winner, in order of opening" {
+  var desk = Desk.new(Contest.new())
+  _ = desk.report_after(
+    open("weekly", 1)
+      + open("daily", 1)
+      + submit("a", "Lan", 5, "daily weekly")
+      + submit("b", "Lan", 1, "daily")
+  )
+  desk.receive_verdict("a", :valid)
+  input = ban("c1", "Lan")
+    + lift("c1")
+    + close("daily")
+    + ban("c1", "Lan")
+    + close("weekly")
+    + strike("c2", "a")
+    + strike("c3", "b")
+    + lift("c2")
+  expect desk.report_after(input) == [
+    "accepted 5",
+    "accepted 6",
+    "accepted 7",
+    "accepted 8 late for daily",
+    "accepted 9",
+    "accepted 10 late for weekly late for daily",
+    "accepted 11",
+    "accepted 12",
+    "daily final: a",
+    "weekly final: a",
+  ]
+}
+
+test "a board is final from its last verdict, even if a ban comes before that's printed" {
+  var desk = Desk.new(Contest.new())
+  _ = desk.report_after(open("daily", 1) + submit("a", "Lan", 5, "daily") + close("daily"))
+  desk.receive_verdict("a", :valid)
+  expect desk.report_after(ban("c1", "Lan")) == ["accepted 4 late for daily", "daily final: a"]
 }

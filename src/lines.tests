@@ -14,6 +14,16 @@ pub fn submit(run: Str, player: Str, score: Int, boards: Str, replay: Str = "gen
     + "\"boards\":[{names}],\"replay\":\"{replay}\"}\n"
 }
 
+pub fn ban(ruling: Str, player: Str) -> Text {
+  "\{\"type\":\"ban\",\"ruling\":\"{ruling}\",\"player\":\"{player}\"}\n"
+}
+
+pub fn strike(ruling: Str, run: Str) -> Text {
+  "\{\"type\":\"strike\",\"ruling\":\"{ruling}\",\"run\":\"{run}\"}\n"
+}
+
+pub fn lift(ruling: Str) -> Text { "\{\"type\":\"lift\",\"ruling\":\"{ruling}\"}\n" }
+
 // A kill may cut the last line of output short.
 pub fn whole_lines(output: Str) -> Str { output[..(output.find_last('\n') else 0)] }
 

@@ -6,7 +6,7 @@ import server/scenarios {
   HostProcess, becomes_true, main_host, power_loss, run_command, set_disk_fault, start_command,
   wait,
 }
-import ./lines { close, open, submit, summarize, whole_lines }
+import ./lines { ban, close, lift, open, strike, submit, summarize, whole_lines }
 import ./watcher { Sightings, Watcher }
 import ./story { BoardName, Exchange, Few, Model, Story }
 
@@ -165,6 +165,41 @@ test "a run is announced as stuck once, on its fifth crash since the worker star
       expect stuck_in(process.stdout()) == ["stuck a by Lan"]
       expect standings_in(process.stdout()) == ["daily open: a?"]
     }
+  })
+}
+
+test "a running check outlasts a ban, and its verdict counts after the lift" with scenarios {
+  with_tool(() => {
+    process = start_command(arguments)
+    process.type_text(open("daily", 1) + submit("a", "Lan", 9, "daily"))
+    wait(1s)
+    process.type_text(ban("c1", "Lan") + submit("b", "Lan", 5, "daily"))
+    wait(1m)
+    process.type_text(lift("c1"))
+    wait(1s)
+    expect standings_in(process.stdout()) == ["daily open: a?", "daily open:", "daily open: a"]
+    expect Replays.runs() == "a"
+  })
+}
+
+test "striking a run that crashes the checker frees its board, and ends its retries"
+    with scenarios {
+  with_tool(() => {
+    process = start_command(arguments)
+    process.type_text(
+      open("daily", 1)
+        + submit("a", "Lan", 9, "daily", "crash")
+        + submit("b", "Lan", 5, "daily")
+        + close("daily")
+    )
+    wait(each(60s, 70s))  // This is during its fifth check, or after it.
+    process.type_text(strike("c1", "a"))
+    wait(30m)
+    process.close_input()
+    expect process.wait_for_exit(1s) == 0 and Replays.runs() == "a a a a a b"
+    expect stuck_in(process.stdout()) == ["stuck a by Lan"]
+    expect standings_in(process.stdout())
+      == ["daily closed: a?", "daily closed: b?", "daily final: b"]
   })
 }
 

@@ -6,10 +6,20 @@ import ./ranking { Run }
 
 type Name = Text where not it.is_empty(), "can't be empty"
 
-type Request = open(OpenRequest) | submit(SubmitRequest) | close(CloseRequest)
+type Request =
+  | open(OpenRequest)
+  | submit(SubmitRequest)
+  | close(CloseRequest)
+  | ban(BanRequest)
+  | strike(StrikeRequest)
+  | lift(LiftRequest)
+
 data OpenRequest { board: Name, prizes: Prizes }
 data SubmitRequest { run: Name, player: Name, score: Int, boards: List<Name>, replay: Text }
 data CloseRequest { board: Name }
+data BanRequest { ruling: Name, player: Name }
+data StrikeRequest { ruling: Name, run: Name }
+data LiftRequest { ruling: Name }
 
 Request is Json { tag = :member("type") }
 
@@ -29,6 +39,11 @@ spec fn Request.asks_for(self, change: Change) -> Bool {
       and sent.run.replay == request.replay
       and sent.boards == request.boards
     :close(request) => change is :close(name) and name == request.board
+    :ban(request) =>
+      change is :exclude(id, :player(player)) and id == request.ruling and player == request.player
+    :strike(request) =>
+      change is :exclude(id, :run(run)) and id == request.ruling and run == request.run
+    :lift(request) => change is :lift(id) and id == request.ruling
   }
 }
 
@@ -65,6 +80,9 @@ pub fn read_change(line: [u8]) -> Change {
       :submit(Submission { run, boards: request.boards.map(name => name) })
     }
     :close(request) => :close(request.board)
+    :ban(request) => :exclude(request.ruling, :player(request.player))
+    :strike(request) => :exclude(request.ruling, :run(request.run))
+    :lift(request) => :lift(request.ruling)
   }
 }
 

@@ -17,6 +17,10 @@ test "a malformed line is refused" {
     `{"type":"open","board":"","prizes":1}`,
     `{"type":"judge","run":"a","verdict":"valid"}`,
     `{"type":"close"}`,
+    `{"type":"ban","ruling":"","player":"Minh"}`,
+    `{"type":"ban","ruling":"c1","player":""}`,
+    `{"type":"strike","ruling":"c1","player":"Minh"}`,
+    `{"type":"lift","ruling":""}`,
     `{"type":"close","board":"daily"`,
   )
   expect read_change(line) fails json.Error { .. }
@@ -75,6 +79,7 @@ fn text_of(units: [Unit]) -> Text? {
 // A line of each kind, and the change that it asks for. `text_for` gives the text for each `$name`.
 fn samples(text_for: fn(Str) -> Text) -> List<(Text, Change)> {
   board = text_for("$board")
+  ruling = text_for("$ruling")
   run = Run {
     id: text_for("$run"),
     player: text_for("$player"),
@@ -86,6 +91,15 @@ fn samples(text_for: fn(Str) -> Text) -> List<(Text, Change)> {
     (`{"type":"open","board":"$board","prizes":1,"note":"$ignored"}`, :open(board, 1)),
     (`{"type":"close","board":"$board","note":"$ignored"}`, :close(board)),
     (
+      `{"type":"ban","ruling":"$ruling","player":"$player","run":"$ignored"}`,
+      :exclude(ruling, :player(run.player)),
+    ),
+    (
+      `{"type":"strike","ruling":"$ruling","run":"$run","note":"$ignored"}`,
+      :exclude(ruling, :run(run.id)),
+    ),
+    (`{"type":"lift","ruling":"$ruling","note":"$ignored"}`, :lift(ruling)),
+    (
       `{"type":"submit","run":"$run","player":"$player","score":1,"boards":["$board"],`
         + `"replay":"$replay","note":"$ignored"}`,
       :submit(Submission { run, boards: [board] }),
@@ -96,7 +110,7 @@ fn samples(text_for: fn(Str) -> Text) -> List<(Text, Change)> {
 test "each string that's used is read exactly as it was sent, or else the line is refused" (
   units: Units,
 ) {
-  field = each("$run", "$player", "$board", "$replay", "$ignored")
+  field = each("$run", "$player", "$board", "$replay", "$ruling", "$ignored")
   escaped = units.map(unit => `\u` + unit.code.hex(4)).join("")
   sent = text_of(units)
   for (template, change) in samples(name => if name == field { sent else "" } else { name }) {

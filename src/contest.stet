@@ -50,6 +50,7 @@ pub type Contest {
   pub readonly verdicts: Verdicts = Verdicts.new(),
   pub readonly rulings: Rulings = Rulings.new(),
   runs: Map<Text, Accepted> = Map(),
+  entries_by_player: Map<Text, List<Entry>> = Map(),
 }
   // The next run's number is later than all the others, so it loses any tie.
   claim every _, each in @boards {
@@ -261,6 +262,7 @@ fn Contest.submit(edit self, submission: Submission) -> Effect {
   entry = Entry { number: @runs.size, run: Frozen.of(run) }
   enter_on_open_boards(edit @boards, names, entry)
   @runs[run.id] = Accepted { entry, boards: names }
+  @entries_by_player.get_or_insert(run.player, []).push(entry)
   :changed
 }
 
@@ -400,6 +402,21 @@ pub fn Contest.boards_won_by(self, target: Target) -> List<Text> {
     @boards[name].winners(@verdicts, @rulings) is some(winners)
       and winners.any(winner => target.covers(winner.run.value))
   })
+}
+
+// What's known of a player. `bans` and `strikes` are the ids of the rulings in force, oldest first.
+pub data History { player: Text, bans: List<Text>, runs: List<PastRun> }
+pub data PastRun { entry: Entry, verdict: Verdict?, strikes: List<Text> }
+
+pub fn Contest.history_of(self, player: Text) -> History {
+  entries = @entries_by_player.get(player) else []
+  runs = entries.map(entry => PastRun {
+    entry,
+    verdict: @verdicts.get(entry.run.id),
+    strikes: @rulings.ids_against(:run(entry.run.id)),
+  })
+
+  History { player, bans: @rulings.ids_against(:player(player)), runs }
 }
 
 // `apply` proves that a change leaves the standings of every other board as they were.

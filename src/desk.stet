@@ -68,9 +68,13 @@ pub fn Desk.receive_line(edit self, line: [u8]) {
     identical(@contest, old @contest) and @replies == old @replies
   }
 
-  // Any other line gets one reply, which says whether its change has been made.
+  // Any other line gets one reply, which answers it, or says whether its change has been made.
   claim if not is_blank {
-    if protocol.read_change(line) returns change and (old @contest).accepts(change) {
+    if protocol.read_command(line) returns :ask(player) {
+      identical(@contest, old @contest)
+        and @replies == old @replies + protocol.history(@lines_read, @contest.history_of(player))
+    } else if protocol.read_command(line) returns :change(change)
+        and (old @contest).accepts(change) {
       @contest.follows_from(old @contest, [change]) and any missed: List<Text> {
         @replies == old @replies + protocol.accepted(@lines_read, missed)
       }
@@ -84,7 +88,16 @@ pub fn Desk.receive_line(edit self, line: [u8]) {
   @lines_read += 1
   if line.trim().is_empty() { return }
 
-  change = protocol.read_change(line) catch e { return @refuse("{e}") }
+  command = protocol.read_command(line) catch e { return @refuse("{e}") }
+  match command {
+    :change(change) => @receive_change(change)
+    :ask(player) => @replies += protocol.history(@lines_read, @contest.history_of(player))
+  }
+}
+
+fn Desk.receive_change(edit self, change: Change) {
+  proved require change is not :judge(_, _)
+
   @apply(change) catch e { return @refuse("{e}") }
 
   missed: List<Text> = match change {

@@ -1,4 +1,4 @@
-import ./lines { ban, close, lift, open, strike, submit, summarize }
+import ./lines { ask, ban, close, lift, open, strike, submit, summarize }
 
 fn Desk.report_after(edit self, input: Str) -> List<Text> {
   for line in input.lines() { @receive_line(line) }
@@ -82,4 +82,31 @@ test "a board is final from its last verdict, even if a ban comes before that's 
   _ = desk.report_after(open("daily", 1) + submit("a", "Lan", 5, "daily") + close("daily"))
   desk.receive_verdict("a", :valid)
   expect desk.report_after(ban("c1", "Lan")) == ["accepted 4 late for daily", "daily final: a"]
+}
+
+test "asking shows a player as of that line, and changes nothing" {
+  var desk = Desk.new(Contest.new())
+  _ = desk.report_after(
+    open("daily", 1)
+      + submit("b", "Lan", 5, "daily")
+      + submit("a", "Lan", 9, "daily")
+      + ban("c9", "Lan")
+      + strike("c8", "a")
+      + ban("c7", "Lan")
+      + ban("c6", "Lan")
+      + strike("c5", "a")
+  )
+  desk.receive_verdict("b", :invalid)
+  for line in [ask("Lan"), lift("c9"), ask("Lan"), ask("An")] { desk.receive_line(line) }
+
+  report = desk.take_report()
+  runs = `"runs":[{"run":"b","score":5,"verdict":"invalid","strikes":[]},`
+    + `{"run":"a","score":9,"verdict":"unchecked","strikes":["c8","c5"]}]}`
+  expect report.changes == [:judge("b", :invalid), :lift("c9")]
+  expect report.text().lines() == [
+    `{"type":"player","line":9,"player":"Lan","bans":["c9","c7","c6"],` + runs,
+    `{"type":"accepted","line":10}`,
+    `{"type":"player","line":11,"player":"Lan","bans":["c7","c6"],` + runs,
+    `{"type":"player","line":12,"player":"An","bans":[],"runs":[]}`,
+  ]
 }

@@ -24,6 +24,8 @@ pub fn strike(ruling: Str, run: Str) -> Text {
 
 pub fn lift(ruling: Str) -> Text { "\{\"type\":\"lift\",\"ruling\":\"{ruling}\"}\n" }
 
+pub fn ask(player: Str) -> Text { "\{\"type\":\"ask\",\"player\":\"{player}\"}\n" }
+
 // A kill may cut the last line of output short.
 pub fn whole_lines(output: Str) -> Str { output[..(output.find_last('\n') else 0)] }
 

@@ -1,8 +1,9 @@
 // The lines of JSON that the game's server sends and receives. README.md describes them.
 import json { Json }
 import ./board { Prizes, Stage, Standings }
-import ./contest { Change, Submission }
+import ./contest { Change, History, Submission }
 import ./ranking { Run }
+import ./verdicts { Verdict }
 
 type Name = Text where not it.is_empty(), "can't be empty"
 
@@ -13,6 +14,7 @@ type Request =
   | ban(BanRequest)
   | strike(StrikeRequest)
   | lift(LiftRequest)
+  | ask(AskRequest)
 
 data OpenRequest { board: Name, prizes: Prizes }
 data SubmitRequest { run: Name, player: Name, score: Int, boards: List<Name>, replay: Text }
@@ -20,34 +22,39 @@ data CloseRequest { board: Name }
 data BanRequest { ruling: Name, player: Name }
 data StrikeRequest { ruling: Name, run: Name }
 data LiftRequest { ruling: Name }
+data AskRequest { player: Name }
 
 Request is Json { tag = :member("type") }
+
+pub type Command = change(Change) | ask(player: Text)
 
 spec fn spells_out(line: [u8], request: Request) -> Bool {
   text = json.unmarked(line)  // A line may begin with a byte-order mark.
   is_utf8(text) and json.means(text, request)
 }
 
-spec fn Request.asks_for(self, change: Change) -> Bool {
+spec fn Request.asks_for(self, command: Command) -> Bool {
   match self {
     :open(request) =>
-      change is :open(name, prizes) and name == request.board and prizes == request.prizes
-    :submit(request) => change is :submit(sent)
+      command is :change(:open(name, prizes)) and name == request.board and prizes == request.prizes
+    :submit(request) => command is :change(:submit(sent))
       and sent.run.id == request.run
       and sent.run.player == request.player
       and sent.run.score == request.score
       and sent.run.replay == request.replay
       and sent.boards == request.boards
-    :close(request) => change is :close(name) and name == request.board
-    :ban(request) =>
-      change is :exclude(id, :player(player)) and id == request.ruling and player == request.player
+    :close(request) => command is :change(:close(name)) and name == request.board
+    :ban(request) => command is :change(:exclude(id, :player(player)))
+      and id == request.ruling
+      and player == request.player
     :strike(request) =>
-      change is :exclude(id, :run(run)) and id == request.ruling and run == request.run
-    :lift(request) => change is :lift(id) and id == request.ruling
+      command is :change(:exclude(id, :run(run))) and id == request.ruling and run == request.run
+    :lift(request) => command is :change(:lift(id)) and id == request.ruling
+    :ask(request) => command is :ask(player) and player == request.player
   }
 }
 
-pub fn read_change(line: [u8]) -> Change {
+pub fn read_command(line: [u8]) -> Command {
   claim if succeeds {
     any request: Request { spells_out(line, request) }
   }
@@ -59,7 +66,7 @@ pub fn read_change(line: [u8]) -> Change {
   }
 
   // Only a checker gives verdicts, and never the sender of the scores.
-  claim if succeeds { result is not :judge(_, _) }
+  claim if succeeds { result is not :change(:judge(_, _)) }
 
   // `decode` reads half a surrogate pair as U+FFFD, which would make two ids alike, or alter a
   // replay. The strict reader refuses that, but has no claims when it skips unknown fields.
@@ -67,7 +74,8 @@ pub fn read_change(line: [u8]) -> Change {
     _ = json.decode_strict<Request>(line, ignores_unknown_names: true)
   }
 
-  match json.decode<Request>(line) {
+  change: Change = match json.decode<Request>(line) {
+    :ask(request) => return :ask(request.player)
     :open(request) => :open(request.board, request.prizes)
     :submit(request) => {
       run = Run {
@@ -84,14 +92,25 @@ pub fn read_change(line: [u8]) -> Change {
     :strike(request) => :exclude(request.ruling, :run(request.run))
     :lift(request) => :lift(request.ruling)
   }
+
+  :change(change)
 }
 
-type Message = accepted(Accepted) | refused(Refused) | standings(BoardStandings) | stuck(Stuck)
+type Message =
+  | accepted(Accepted)
+  | refused(Refused)
+  | standings(BoardStandings)
+  | stuck(Stuck)
+  | player(Player)
+
 data Accepted { line: Int, late_for: List<Text>? }
 data Refused { line: Int, reason: Text }
 data BoardStandings { board: Text, stage: Stage, places: List<Row> }
 data Row { player: Text, score: Int, run: Text, verified: Bool }
 data Stuck { run: Text, player: Text }
+data Player { line: Int, player: Text, bans: List<Text>, runs: List<PlayerRun> }
+data PlayerRun { run: Text, score: Int, verdict: VerdictWord, strikes: List<Text> }
+type VerdictWord = valid | invalid | unchecked
 
 Message is Json { tag = :member("type") }
 
@@ -145,4 +164,41 @@ pub fn standings(board_name: Str, current: Standings) -> Text {
   })
 
   Message.standings(BoardStandings { board: board_name, stage: current.stage, places }).line()
+}
+
+table word_for(verdict: Verdict?) -> VerdictWord {
+  some(:valid)   => :valid
+  some(:invalid) => :invalid
+  none           => :unchecked
+}
+
+spec fn Player.shows(self, known: History) -> Bool {
+  @player == known.player
+    and @bans == known.bans
+    and @runs.size == known.runs.size
+    and every at, past in known.runs {
+      row = @runs[at]
+      row.run == past.entry.run.id
+        and row.score == past.entry.run.score
+        and row.verdict == word_for(past.verdict)
+        and row.strikes == past.strikes
+    }
+}
+
+pub fn history(line: Int, known: History) -> Text {
+  claim any written: Player {
+    json.means(result, Message.player(written)) and written.line == line and written.shows(known)
+  }
+
+  runs = known.runs.map(past => {
+    run = past.entry.run
+    PlayerRun {
+      run: run.id,
+      score: run.score,
+      verdict: word_for(past.verdict),
+      strikes: past.strikes,
+    }
+  })
+
+  Message.player(Player { line, player: known.player, bans: known.bans, runs }).line()
 }

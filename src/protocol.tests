@@ -6,9 +6,10 @@ const submit_line =
 
 test "each kind of line is read" {
   run = Run { id: "a", player: "Đức", score: 9, replay: "x" }
-  expect read_change(submit_line) == :submit(Submission { run, boards: ["Huế"] })
-  expect read_change(`{"type":"open","board":"Huế","prizes":3}`) == :open("Huế", 3)
-  expect read_change(`{"board":"Huế","type":"close"}`) == :close("Huế")
+  expect read_command(submit_line) == :change(:submit(Submission { run, boards: ["Huế"] }))
+  expect read_command(`{"type":"open","board":"Huế","prizes":3}`) == :change(:open("Huế", 3))
+  expect read_command(`{"board":"Huế","type":"close"}`) == :change(:close("Huế"))
+  expect read_command(`{"type":"ask","player":"Đức"}`) == :ask("Đức")
 }
 
 test "a malformed line is refused" {
@@ -17,17 +18,19 @@ test "a malformed line is refused" {
     `{"type":"open","board":"","prizes":1}`,
     `{"type":"judge","run":"a","verdict":"valid"}`,
     `{"type":"close"}`,
+    `{"type":"ask","player":""}`,
+    `{"type":"ask","player":"\ud800"}`,
     `{"type":"ban","ruling":"","player":"Minh"}`,
     `{"type":"ban","ruling":"c1","player":""}`,
     `{"type":"strike","ruling":"c1","player":"Minh"}`,
     `{"type":"lift","ruling":""}`,
     `{"type":"close","board":"daily"`,
   )
-  expect read_change(line) fails json.Error { .. }
+  expect read_command(line) fails json.Error { .. }
 }
 
 test "a score has to be a whole number of 64 bits" {
-  expect read_change(
+  expect read_command(
     submit_line.replace("9", each("9.5", `"9"`, "9223372036854775808"))
   ) fails json.Error { .. }
 }
@@ -46,12 +49,12 @@ test "each kind of line is written" {
 
 test "an id with half a surrogate pair is refused, so that two ids never read alike" {
   id = each(`"a"`, `"Đức"`, `"Huế"`)
-  expect read_change(submit_line.replace(id, each(`"\ud800"`, `"\ud801"`))) fails json.Error { .. }
-  expect read_change(submit_line.replace(id, `"\ud83d\ude00"`)) is :submit(_)
+  expect read_command(submit_line.replace(id, each(`"\ud800"`, `"\ud801"`))) fails json.Error { .. }
+  expect read_command(submit_line.replace(id, `"\ud83d\ude00"`)) is :change(:submit(_))
 }
 
 test "a replay with half a surrogate pair is refused, so that no altered moves are judged" {
-  expect read_change(submit_line.replace(`"x"`, `"x\ud800y"`)) fails json.Error { .. }
+  expect read_command(submit_line.replace(`"x"`, `"x\ud800y"`)) fails json.Error { .. }
 }
 
 // A JSON string is a row of 16-bit units, and it's only text if its surrogates come in pairs.
@@ -116,9 +119,9 @@ test "each string that's used is read exactly as it was sent, or else the line i
   for (template, change) in samples(name => if name == field { sent else "" } else { name }) {
     line = template.replace(field, escaped)
     if sent is none and template.contains(field) and field != "$ignored" {
-      expect read_change(line) fails json.Error { .. }
+      expect read_command(line) fails json.Error { .. }
     } else {
-      expect read_change(line) == change
+      expect read_command(line) == :change(change)
     }
   }
 }

@@ -21,6 +21,13 @@ pub fn Verdicts.has(self, run: Str) -> Bool {
   @verified.has(run) or @refuted.has(run)
 }
 
+pub fn Verdicts.get(self, run: Str) -> Verdict? {
+  claim (result == Verdict.valid) == @verified.has(run)
+  claim (result == Verdict.invalid) == @refuted.has(run)
+
+  if @verified.has(run) { :valid } else if @refuted.has(run) { :invalid } else { none }
+}
+
 // These are the `earlier` verdicts, with this one added if it's the first on its run.
 pub spec fn Verdicts.are_after(self, earlier: Verdicts, run: Text, verdict: Verdict) -> Bool {
   is_first = not earlier.verified.has(run) and not earlier.refuted.has(run)

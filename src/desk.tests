@@ -110,3 +110,17 @@ test "asking shows a player as of that line, and changes nothing" {
     `{"type":"player","line":12,"player":"An","bans":[],"runs":[]}`,
   ]
 }
+
+test "a reply says why a ruling or a lift was refused" {
+  var desk = Desk.new(Contest.new())
+  for line in [strike("c1", "r9"), lift("c1"), ban("c1", "Lan"), strike("c1", "r9")] {
+    desk.receive_line(line)
+  }
+
+  expect desk.take_report().text().lines() == [
+    `{"type":"refused","line":1,"reason":"there's no run with the id r9"}`,
+    `{"type":"refused","line":2,"reason":"there's no ruling with the id c1"}`,
+    `{"type":"accepted","line":3}`,
+    `{"type":"refused","line":4,"reason":"a different ruling has this id"}`,
+  ]
+}

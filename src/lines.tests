@@ -36,9 +36,19 @@ pub fn summarize(output: Str) -> List<Text> {
 
 data Reply is Json { line: Int, late_for: List<Text> = [] }
 
+data PlayerReply is Json { line: Int, player: Text, bans: List<Text>, runs: List<PlayerRun> }
+data PlayerRun { run: Text, score: Int, verdict: Text, strikes: List<Text> }
+
+// As in "player 9 Minh [c1], r7 99 unchecked [c2 c3]".
+fn PlayerReply.summary(self) -> Text {
+  runs = @runs.map(row => ", {row.run} {row.score} {row.verdict} [{row.strikes.join(" ")}]")
+  "player {@line} {@player} [{@bans.join(" ")}]{runs.join("")}"
+}
+
 fn summarize_line(line: Str) -> Text {
   message = json.parse(line)
   kind = message.at("type").text()
+  if kind == "player" { return json.decode<PlayerReply>(line).summary() }
   if kind == "stuck" {
     return "stuck {message.at("run").text()} by {message.at("player").text()}"
   }

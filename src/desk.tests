@@ -1,4 +1,6 @@
 import ./lines { ask, ban, close, lift, open, strike, submit, summarize }
+import ./referee { Offer, Referee, RulingId }
+import ./story { BoardName, Exchange, Few }
 
 fn Desk.report_after(edit self, input: Str) -> List<Text> {
   for line in input.lines() { @receive_line(line) }
@@ -123,4 +125,86 @@ test "a reply says why a ruling or a lift was refused" {
     `{"type":"accepted","line":3}`,
     `{"type":"refused","line":4,"reason":"a different ruling has this id"}`,
   ]
+}
+
+type Step =
+  | submit(Offer)
+  | check(choice: u8)
+  | close(BoardName)
+  | ban(RulingId, player: Few)
+  | strike(RulingId, choice: u8)
+  | lift(RulingId)
+  | ask(player: Few)
+  | report
+  | restart
+
+type Steps = List<Step> where it.size <= 60
+
+// A desk and the model, side by side.
+type Trial {
+  desk: Desk = Desk.new(Contest.new()),
+  model: Referee = Referee.new(),
+  replies: List<Text> = [],  // what the next report should have
+  saved: List<Change> = [],
+  printed: List<Text> = [],
+}
+
+fn Trial.send(edit self, exchange: Exchange) {
+  @desk.receive_line(exchange.line)
+  kind = exchange.reply.cut(' ').0
+  @replies.push("{kind} {@desk.lines_read}{exchange.reply[kind.size..]}")
+}
+
+fn Trial.compare_report(edit self) {
+  report = @desk.take_report()
+  output = summarize(report.text())
+  expect output.filter(line => not line.contains(":")) == @replies
+  @replies = []
+  @saved += report.changes
+  @printed += output
+  for name in BoardName.all {
+    expect @printed.last_where(line => line.starts_with(name.name)) == @model.standings(name)
+  }
+}
+
+fn Trial.play(edit self, step: Step) {
+  match step {
+    :submit(offer) => @send(@model.submit(offer))
+    :close(name) => @send(@model.close(name))
+    :ban(id, player) => @send(@model.ban(id, player))
+    :strike(id, choice) => @send(@model.strike(id, Int(choice) % (@model.runs.size + 1)))
+    :lift(id) => @send(@model.lift(id))
+    :ask(player) => @send(@model.ask(player))
+    :check(choice) => {
+      run = Int(choice) % @model.runs.size
+      @desk.receive_verdict("r{run}", if @model.runs[run].is_genuine { :valid } else { :invalid })
+      @model.check(run)
+    }
+    :report => @compare_report()
+    :restart => {
+      @compare_report()
+      var restored = Contest.new()
+      for change in @saved { expect restored.apply(change) == :changed }
+      @desk = Desk.new(restored)
+      @printed = []
+    }
+  }
+
+  @model.note_final_boards()
+}
+
+test "replies and standings match the model, however rulings, verdicts and reports are mixed" (
+  prizes: [Few; 3],
+  first_runs: [(Offer, Bool); 5],
+  steps: Steps,
+) {
+  var trial = Trial {}
+  for at, name in reverse BoardName.all { trial.send(trial.model.open(name, prizes[at])) }
+  for run, (offer, is_checked) in first_runs {
+    trial.play(:submit(offer))
+    if is_checked { trial.play(:check(u8(run))) }
+  }
+
+  for step in steps { trial.play(step) }
+  trial.compare_report()
 }

@@ -437,6 +437,29 @@ test "whatever fails, no accepted run is lost and the winners are the same" with
   })
 }
 
+test "whatever fails, no accepted ruling is lost and a final board keeps its winners"
+    with scenarios {
+  requests = [
+    ban("c1", "Bot"),
+    submit("b", "Bot", 9, "daily"),
+    close("daily"),
+    lift("c1"),
+    strike("c2", "a"),
+  ]
+
+  with_tool(() => {
+    _ = output_for([open("daily", 1), submit("a", "Lan", 5, "daily")])
+    first = simulate(() => run_command(arguments, input: requests.join("")))
+    power_loss()
+
+    accepted = summarize(whole_lines(first.stdout)).count(line => line.starts_with("accepted"))
+    _ = output_for(requests[accepted..])
+    expect output_for([ask("Bot"), ask("Lan")])
+      == ["daily final: a", "player 1 Bot [], b 9 unchecked []", "player 2 Lan [], a 5 valid [c2]"]
+    expect Replays.runs() == "a"
+  })
+}
+
 test "a run that can't be saved isn't accepted" with scenarios {
   with_tool(() => {
     process = start_command(arguments)

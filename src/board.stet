@@ -18,34 +18,78 @@ pub type Board {
   // they're worked out like any other standings, since nothing else can.
   pub readonly sealed_winners: List<Entry>? = none,
 }
+  claim every player, own in @by_player {
+    every entry in own.entries() { entry.run.player == player }
+  }
+  // `bests` has each player's best run, and no other.
+  claim every player, _ in @by_player {
+    any top in @bests.entries() { top.run.player == player }
+  }
+  claim every top in @bests.entries() {
+    @by_player.get(top.run.player) is some(own) and own.is_led_by(top)
+  }
+  claim every entry: Entry, other: Entry {
+    if @holds(entry) and @holds(other) { entry == other or are_distinct(entry, other) }
+  }
+  claim if @sealed_winners is not none { @is_closed }
+
+pub spec fn are_distinct(entry: Entry, other: Entry) -> Bool {
+  entry.number != other.number and entry.run.id != other.run.id
+}
 
 pub fn Board.new(prizes: Prizes) -> Board {
   claim result.prizes == prizes and not result.is_closed and result.entries().is_empty()
+  claim result.sealed_winners is none
 
   Board { prizes }
 }
 
-pub spec fn Board.entries(self) -> [Entry] {
-  @by_player.entry_list().flat_map(own => own.value.entries())
+pub spec fn Board.entries(self) -> [Entry] { entries_of(@by_player) }
+
+spec fn entries_of(by_player: Map<Text, Ladder>) -> [Entry] {
+  opaque
+  by_player.entry_list().flat_map(own => own.value.entries())
+}
+
+spec fn Board.holds(self, entry: Entry) -> Bool {
+  @by_player.get(entry.run.player) is some(own) and own.entries().has(entry)
+}
+
+proof fn entries_are_the_players_own(by_player: Map<Text, Ladder>) {
+  require every player, own in by_player {
+    every entry in own.entries() { entry.run.player == player }
+  }
+
+  claim every entry: Entry {
+    entries_of(by_player).has(entry)
+      == (by_player.get(entry.run.player) is some(own) and own.entries().has(entry))
+  }
 }
 
 pub fn Board.has(self, entry: Entry) -> Bool {
   @by_player.get(entry.run.player) is some(own) and own.has(entry)
 }
 
-pub fn Board.has_player(self, player: Str) -> Bool { @by_player.has(player) }
+pub fn Board.has_player(self, player: Str) -> Bool {
+  claim result or every entry in @entries() { entry.run.player != player }
+
+  proof entries_are_the_players_own(@by_player)
+  @by_player.has(player)
+}
 
 pub fn Board.enter(edit self, entry: Entry) {
   proved require not @is_closed
-  proved require every other in @entries() { other.number != entry.number }
+  proved require every other in @entries() { are_distinct(entry, other) }
   claim @prizes == old @prizes and not @is_closed
   claim @entries().has(entry)
   claim every other in (old self).entries() { @entries().has(other) }
   claim every other in @entries() { other == entry or (old self).entries().has(other) }
 
+  proof entries_are_the_players_own(@by_player)
   edit own = @by_player.get_or_insert_by(entry.run.player, Ladder.new)
   best = own.best()
   own.add(entry)
+  proof entries_are_the_players_own(@by_player)
   if best is some(previous) {
     if sort_key(previous) < sort_key(entry) { return }
     @bests.remove(previous)
@@ -56,6 +100,7 @@ pub fn Board.enter(edit self, entry: Entry) {
 
 pub fn Board.close(edit self) {
   claim @is_closed and @prizes == old @prizes and @entries() == (old self).entries()
+  claim @sealed_winners == old @sealed_winners
 
   @is_closed = true
 }
@@ -77,6 +122,14 @@ pub spec fn Board.eligible(self, rulings: Rulings) -> [Entry] {
   @entries().filter(entry => not rulings.exclude(entry.run.value))
 }
 
+spec fn Board.has_places(self, verdicts: Verdicts, rulings: Rulings, places: [Entry]) -> Bool {
+  if @sealed_winners is some(winners) {
+    places == winners
+  } else {
+    ranking.is_ranking(places, @prizes, @eligible(rulings), verdicts.refuted)
+  }
+}
+
 // `shown` has the board's prize positions, says which are verified, and gives the right stage.
 pub spec fn Board.has_standings(
   self,
@@ -84,13 +137,7 @@ pub spec fn Board.has_standings(
   rulings: Rulings,
   shown: Standings,
 ) -> Bool {
-  has_places = if @sealed_winners is some(winners) {
-    shown.entries() == winners
-  } else {
-    ranking.is_ranking(shown.entries(), @prizes, @eligible(rulings), verdicts.refuted)
-  }
-
-  has_places
+  @has_places(verdicts, rulings, shown.entries())
     and (every place in shown.places {
       place.is_verified == verdicts.verified.has(place.entry.run.id)
     })
@@ -145,8 +192,37 @@ pub fn Board.standings(self, verdicts: Verdicts, rulings: Rulings) -> Standings 
   Standings { stage, places }
 }
 
+// The board is final, and these are its winners.
+pub spec fn Board.is_won_by(self, verdicts: Verdicts, rulings: Rulings, winners: [Entry]) -> Bool {
+  @is_closed
+    and @has_places(verdicts, rulings, winners)
+    and every winner in winners { verdicts.verified.has(winner.run.id) }
+}
+
+pub spec fn Board.is_provisional(self, verdicts: Verdicts, rulings: Rulings) -> Bool {
+  every shown: Standings {
+    if @has_standings(verdicts, rulings, shown) { shown.stage != :final }
+  }
+}
+
+// Any sealed winners are verified runs from this board, in order, and by different players.
+pub spec fn Board.has_sound_seal(self, verdicts: Verdicts) -> Bool {
+  if @sealed_winners is some(winners) {
+    ranking.is_in_order(winners) and every winner in winners {
+      @entries().has(winner) and verdicts.verified.has(winner.run.id)
+    }
+  }
+}
+
 // Returns none unless the board is final.
 pub fn Board.winners(self, verdicts: Verdicts, rulings: Rulings) -> List<Entry>? {
+  proved require @has_sound_seal(verdicts)
+  claim if result is some(winners) {
+    @is_won_by(verdicts, rulings, winners)
+  } else {
+    @sealed_winners is none and @is_provisional(verdicts, rulings)
+  }
+
   if @sealed_winners is some(winners) { return winners }
   if not @is_closed { return none }
 
@@ -154,12 +230,85 @@ pub fn Board.winners(self, verdicts: Verdicts, rulings: Rulings) -> List<Entry>?
   // rest.
   count = min(@prizes, verdicts.verified.size + 1)
   leaders = @leaders(count, verdicts.refuted, rulings)
-  if leaders.all(entry => verdicts.verified.has(entry.run.id)) { leaders } else { none }
+  if not leaders.all(entry => verdicts.verified.has(entry.run.id)) {
+    prove every shown: Standings {
+      if @has_standings(verdicts, rulings, shown) { shown.stage != :final }
+    } by {
+      ranking.fewer_prizes_cut_the_ranking(
+        leaders,
+        count,
+        shown.entries(),
+        @prizes,
+        @eligible(rulings),
+        verdicts.refuted,
+      )
+    }
+
+    return none
+  }
+
+  proof entries_are_the_players_own(@by_player)
+  prove every entry in leaders { @holds(entry) }
+  proof pigeonhole(leaders, entry => entry.run.id, verdicts.verified.keys())
+  leaders
+}
+
+// This is the board that `was`, with its winners sealed if it was final, and otherwise unchanged.
+pub spec fn Board.is_sealed_from(self, was: Board, verdicts: Verdicts, rulings: Rulings) -> Bool {
+  @prizes == was.prizes
+    and @is_closed == was.is_closed
+    and identical(@by_player, was.by_player)
+    and if @sealed_winners is some(winners) {
+      was.is_won_by(verdicts, rulings, winners)
+    } else {
+      identical(self, was) and was.is_provisional(verdicts, rulings)
+    }
 }
 
 // If the board is final, this puts its winners beyond the reach of later rulings.
 pub fn Board.seal_if_final(edit self, verdicts: Verdicts, rulings: Rulings) {
+  proved require @has_sound_seal(verdicts)
+  claim @is_sealed_from(old self, verdicts, rulings)
+
   if @sealed_winners is none { @sealed_winners = @winners(verdicts, rulings) }
+}
+
+pub proof fn Board.sealed_standings_stay(
+  self,
+  was: Board,
+  verdicts: Verdicts,
+  earlier: Rulings,
+  later: Rulings,
+  shown: Standings,
+) {
+  require @is_sealed_from(was, verdicts, earlier)
+  require was.has_standings(verdicts, earlier, shown), shown.stage == :final
+  claim @has_standings(verdicts, later, shown)
+
+  if was.sealed_winners is none and @sealed_winners is some(winners) {
+    ranking.ranking_is_unique(
+      winners,
+      shown.entries(),
+      @prizes,
+      was.eligible(earlier),
+      verdicts.refuted,
+    )
+  }
+}
+
+pub proof fn Board.standings_ignore_other_rulings(
+  self,
+  verdicts: Verdicts,
+  earlier: Rulings,
+  later: Rulings,
+  shown: Standings,
+) {
+  require @has_standings(verdicts, earlier, shown)
+  require every entry in @entries() {
+    later.exclude(entry.run.value) == earlier.exclude(entry.run.value)
+  }
+
+  claim @has_standings(verdicts, later, shown)
 }
 
 // Returns the entries that would win `count` prizes if every run is genuine, apart from the
@@ -167,21 +316,87 @@ pub fn Board.seal_if_final(edit self, verdicts: Verdicts, rulings: Rulings) {
 fn Board.leaders(self, count: Prizes, refuted: Set<Text>, rulings: Rulings) -> List<Entry> {
   claim ranking.is_ranking(result, count, @eligible(rulings), refuted)
 
+  spec tops = @bests.entries()
+  proof @bests.entries_are_best_first()
+  proof entries_are_the_players_own(@by_player)
   var places = List<Entry>()
-  for row in @bests.rows() {
+  for at, row in @bests.rows() {
+    invariant at <= tops.size and _rest.entries().map(rest => rest.value) == tops[at..]
+    invariant places.size <= count and ranking.is_in_order(places)
+    invariant every place in places { @contends(place, refuted, rulings) }
+    invariant every place in places {
+      every later in at..tops.size { tops[later].run.player != place.run.player }
+    }
+
+    invariant every earlier in 0..at {
+      every entry: Entry {
+        if entry.run.player == tops[earlier].run.player and @contends(entry, refuted, rulings) {
+          is_accounted_for(entry, count, places)
+        }
+      }
+    }
+
     top = row.value
-    if places.size == count and sort_key(places[count - 1]) < sort_key(top) { break }
+    prove top == tops[at]
+    if places.size == count and sort_key(places[count - 1]) < sort_key(top) {
+      prove every place in places { ranking.beats(place, top) }
+      prove every later in at..tops.size {
+        every entry: Entry {
+          if entry.run.player == tops[later].run.player and @holds(entry) {
+            entry == top or ranking.beats(top, entry)
+          }
+        }
+      }
+
+      prove every entry: Entry {
+        if @contends(entry, refuted, rulings) { is_accounted_for(entry, count, places) }
+      }
+
+      break
+    }
+
     if @contender(top, refuted, rulings) is some(entry) { admit(edit places, entry, count) }
+  }
+
+  prove every entry: Entry {
+    if @contends(entry, refuted, rulings) { is_accounted_for(entry, count, places) }
   }
 
   places
 }
 
+spec fn Board.contends(self, entry: Entry, refuted: Set<Text>, rulings: Rulings) -> Bool {
+  @holds(entry) and not refuted.has(entry.run.id) and not rulings.exclude(entry.run.value)
+}
+
+spec fn is_accounted_for(entry: Entry, prizes: Int, places: [Entry]) -> Bool {
+  ranking.is_represented(entry, places) or ranking.is_outranked(entry, prizes, places)
+}
+
 // Returns the best run that counts, of the player whose best of all is `top`.
 fn Board.contender(self, top: Entry, refuted: Set<Text>, rulings: Rulings) -> Entry? {
+  proved require @bests.entries().has(top)
+  claim if result is some(best) {
+    best.run.player == top.run.player and @contends(best, refuted, rulings)
+  }
+
+  claim every entry: Entry {
+    if entry.run.player == top.run.player and @contends(entry, refuted, rulings) {
+      result is some(best) and (best == entry or ranking.beats(best, entry))
+    }
+  }
+
   if rulings.is_banned(top.run.player) { return none }
   if stands(top, refuted, rulings) { return top }
-  for row in @by_player[top.run.player].rows() {
+
+  own = @by_player[top.run.player]
+  spec entries = own.entries()
+  proof own.entries_are_best_first()
+  for at, row in own.rows() {
+    invariant at <= entries.size and _rest.entries().map(rest => rest.value) == entries[at..]
+    invariant every earlier in 0..at { not @contends(entries[earlier], refuted, rulings) }
+
+    prove row.value == entries[at]
     if stands(row.value, refuted, rulings) { return row.value }
   }
 
@@ -192,7 +407,28 @@ fn stands(entry: Entry, refuted: Set<Text>, rulings: Rulings) -> Bool {
   not refuted.has(entry.run.id) and not rulings.is_struck(entry.run.id)
 }
 
+// Gives a new player's entry its place in the order, and drops whoever is then beyond the prizes.
 fn admit(edit places: List<Entry>, entry: Entry, prizes: Prizes) {
-  places.insert(places.partition_point(place => sort_key(place) < sort_key(entry)), entry)
+  proved require places.size <= prizes and ranking.is_in_order(places)
+  proved require every place in places {
+    place.run.player != entry.run.player and place.number != entry.number
+  }
+
+  claim places.size <= prizes and ranking.is_in_order(places)
+  claim every place in places { place == entry or (old places).has(place) }
+  claim every other: Entry {
+    if is_accounted_for(other, prizes, old places)
+        or other == entry
+        or (other.run.player == entry.run.player and ranking.beats(entry, other)) {
+      is_accounted_for(other, prizes, places)
+    }
+  }
+
+  at = places.partition_point(place => sort_key(place) < sort_key(entry))
+  prove every earlier in 0..at { ranking.beats(places[earlier], entry) }
+  prove every later in at..places.size { ranking.beats(entry, places[later]) }
+  places.insert(at, entry)
+  prove ranking.is_in_order(places)
+  prove places[at] == entry and every place in old places { places.has(place) }
   places.truncate(prizes)
 }

@@ -71,9 +71,10 @@ pub type Contest {
   claim every _, accepted in @runs {
     every name in accepted.boards { @boards.has(name) }
   }
+  claim every _, each in @boards { each.has_sound_seal(@verdicts) }
 
 pub fn Contest.new() -> Contest {
-  claim result.boards.is_empty()
+  claim result.boards.is_empty() and result.rulings.targets.is_empty()
 
   Contest {}
 }
@@ -173,6 +174,33 @@ pub fn Contest.apply(edit self, change: Change) -> Effect {
     }
   }
 
+  // A final board never changes.
+  claim every name: Text, shown: Standings {
+    if (old self).has_standings(name, shown) and shown.stage == :final {
+      @has_standings(name, shown)
+    }
+  }
+
+  // Winners are only sealed on a board that was final already, so no other board escapes a ruling.
+  claim every name, now in @boards {
+    if now.sealed_winners is some(winners) {
+      (old @boards).get(name) is some(was) and was.is_won_by(old @verdicts, old @rulings, winners)
+    }
+  }
+
+  // A ruling comes into force just by being made, and ends just by being lifted.
+  claim every target: Target {
+    had = (old @rulings).against(target)
+    @rulings.against(target)
+      == if is_new and change is :exclude(id, named) and named == target {
+        had + [id]
+      } else if is_new and change is :lift(id) {
+        had.filter(other => other != id)
+      } else {
+        had
+      }
+  }
+
   match change {
     :open(name, prizes) => @open(name, prizes)
     :submit(submission) => @submit(submission)
@@ -268,7 +296,7 @@ fn Contest.submit(edit self, submission: Submission) -> Effect {
 
 fn enter_on_open_boards(edit boards: Map<Text, Board>, names: [Text], entry: Entry) {
   proved require every _, each in boards {
-    every other in each.entries() { other.number < entry.number }
+    every other in each.entries() { other.number < entry.number and other.run.id != entry.run.id }
   }
 
   claim every name, _ in boards { (old boards).has(name) }
@@ -309,7 +337,24 @@ fn Contest.judge(edit self, run: Text, verdict: Verdict) -> Effect {
   if not @runs.has(run) { fail Refusal.unknown_run(run) }
   if @verdicts.has(run) { return :repeat }
   @verdicts.record(run, verdict)
+  proof @standings_survive_verdict(old self, run, verdict)
   :changed
+}
+
+// A verdict leaves final boards alone, and those that its run didn't name.
+proof fn Contest.standings_survive_verdict(self, earlier: Contest, run: Text, verdict: Verdict) {
+  require identical(@boards, earlier.boards), identical(@rulings, earlier.rulings)
+  require @verdicts.are_after(earlier.verdicts, run, verdict)
+  claim every name: Text, shown: Standings {
+    if earlier.has_standings(name, shown)
+        and (shown.stage == :final or not earlier.may_affect(:judge(run, verdict), name)) {
+      @has_standings(name, shown)
+    }
+  } by {
+    unfold earlier.has_standings(name, shown)
+    unfold @has_standings(name, shown)
+    prove every place in shown.places { @boards[name].entries().has(place.entry) }
+  }
 }
 
 fn Contest.exclude(edit self, id: Text, target: Target) -> Effect {
@@ -321,6 +366,7 @@ fn Contest.exclude(edit self, id: Text, target: Target) -> Effect {
   if target is :run(run) and not @runs.has(run) { fail Refusal.unknown_run(run) }
   @seal_final_boards(target)
   @rulings.add(id, target)
+  proof @standings_survive_ruling(old self, target)
   :changed
 }
 
@@ -329,16 +375,72 @@ fn Contest.lift(edit self, id: Text) -> Effect {
   if not @rulings.ids_against(target).has(id) { return :repeat }
   @seal_final_boards(target)
   @rulings.lift(id)
+  proof @standings_survive_ruling(old self, @rulings.targets[id])
   :changed
 }
 
 // This has to come before the rulings change, while the boards still show their winners.
 fn Contest.seal_final_boards(edit self, target: Target) {
-  for name in @boards_of(target) { @boards[name].seal_if_final(@verdicts, @rulings) }
+  claim identical(self, Contest { ..old self, boards: @boards })
+  claim (old self).is_sealed_as(@boards, target)
+
+  names = @boards_of(target)
+  for at, name in names {
+    invariant every key, _ in @boards { (old @boards).has(key) }
+    invariant every key, was in old @boards {
+      @boards.get(key) is some(now)
+        and if names[..at].has(key) {
+          now.is_sealed_from(was, @verdicts, @rulings)
+        } else {
+          identical(now, was)
+        }
+    }
+
+    @boards[name].seal_if_final(@verdicts, @rulings)
+  }
+}
+
+// `sealed` are this contest's boards, once those where the target's player has a run have been
+// sealed if they're final.
+spec fn Contest.is_sealed_as(self, sealed: Map<Text, Board>, target: Target) -> Bool {
+  (every name, _ in sealed { @boards.has(name) }) and every name, was in @boards {
+    sealed.get(name) is some(now)
+      and if @is_on(target, name) {
+        now.is_sealed_from(was, @verdicts, @rulings)
+      } else {
+        identical(now, was)
+      }
+  }
+}
+
+// A change to the rulings against a target leaves final boards alone, and those that it isn't on.
+proof fn Contest.standings_survive_ruling(self, earlier: Contest, target: Target) {
+  require earlier.is_sealed_as(@boards, target), identical(@verdicts, earlier.verdicts)
+  require every other: Target {
+    other == target or @rulings.against(other) == earlier.rulings.against(other)
+  }
+
+  claim every name: Text, shown: Standings {
+    if earlier.has_standings(name, shown)
+        and (shown.stage == :final or not earlier.is_on(target, name)) {
+      @has_standings(name, shown)
+    }
+  } by {
+    unfold earlier.has_standings(name, shown)
+    unfold @has_standings(name, shown)
+    was = earlier.boards[name]
+    if earlier.is_on(target, name) {
+      @boards[name].sealed_standings_stay(was, @verdicts, earlier.rulings, @rulings, shown)
+    } else {
+      was.standings_ignore_other_rulings(@verdicts, earlier.rulings, @rulings, shown)
+    }
+  }
 }
 
 // Returns the boards where the target's player has a run, in order of opening.
 fn Contest.boards_of(self, target: Target) -> List<Text> {
+  claim every name: Text { result.has(name) == @is_on(target, name) }
+
   player = match target {
     :player(banned) => banned
     :run(run) => @runs[run].entry.run.player
@@ -381,6 +483,10 @@ pub proof fn Contest.standings_tell_what_needs_a_check(self, name: Text, shown: 
     if @has_standings(name, other) { other == shown }
   } by {
     @boards[name].standings_are_unique(@verdicts, @rulings, other, shown)
+  }
+
+  prove every place in shown.places { place.is_verified == @verdicts.has(place.entry.run.id) } by {
+    unfold @has_standings(name, shown)
   }
 }
 
@@ -440,34 +546,5 @@ pub fn Contest.boards_affected_by(self, change: Change) -> List<Text> {
     :judge(run, _) => @runs[run].boards
     :exclude(_, target) => @boards_of(target)
     :lift(id) => @boards_of(@rulings.targets[id])
-  }
-}
-
-// Together with the claims of `apply`, this says that no change alters a final board's winners.
-pub proof fn final_standings_stay(
-  was: Board,
-  earlier: Verdicts,
-  now: Board,
-  later: Verdicts,
-  rulings: Rulings,
-) {
-  require keeps(was, now), later.include(earlier)
-  claim if was.standings(earlier, rulings).stage == :final {
-    now.standings(later, rulings).stage == :final
-      and now.standings(later, rulings).entries() == was.standings(earlier, rulings).entries()
-  }
-
-  before = was.standings(earlier, rulings)
-  after = now.standings(later, rulings)
-  if before.stage == :final {
-    // The later verdicts are one of the ways that checking could have turned out.
-    prove earlier.allow(later.refuted)
-    ranking.ranking_is_unique(
-      before.entries(),
-      after.entries(),
-      was.prizes,
-      was.eligible(rulings),
-      later.refuted,
-    )
   }
 }

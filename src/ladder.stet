@@ -21,6 +21,10 @@ pub fn Ladder.new() -> Ladder {
 
 pub spec fn Ladder.entries(self) -> [Entry] { @by_rank.entries().map(row => row.value) }
 
+pub spec fn Ladder.is_led_by(self, top: Entry) -> Bool {
+  @entries().has(top) and every other in @entries() { other == top or ranking.beats(top, other) }
+}
+
 pub fn Ladder.has(self, entry: Entry) -> Bool { @by_rank.has(sort_key(entry)) }
 
 pub fn Ladder.rows(self) -> sorted.Iter<SortKey, Entry> {
@@ -31,7 +35,9 @@ pub fn Ladder.rows(self) -> sorted.Iter<SortKey, Entry> {
 
 pub fn Ladder.best(self) -> Entry? {
   claim result == @entries().first()
+  claim if result is some(top) { @is_led_by(top) } else { @entries().is_empty() }
 
+  proof @entries_are_best_first()
   @by_rank.first()?.value
 }
 

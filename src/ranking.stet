@@ -84,6 +84,24 @@ proof fn rankings_agree_up_to(
   }
 }
 
+// With fewer prizes, the same runs lead.
+pub proof fn fewer_prizes_cut_the_ranking(
+  short: [Entry],
+  count: Int,
+  full: [Entry],
+  prizes: Int,
+  entries: [Entry],
+  excluded: Set<Text>,
+) {
+  require is_ranking(short, count, entries, excluded), is_ranking(full, prizes, entries, excluded)
+  require count <= prizes
+  claim short == full[..min(count, full.size)]
+
+  cut = full[..min(count, full.size)]
+  prove is_ranking(cut, count, entries, excluded)
+  ranking_is_unique(short, cut, count, entries, excluded)
+}
+
 // A run in a prize position wins if it's genuine, whichever other runs prove false. So a closed
 // board can't be final without checking it, and that check is never wasted.
 pub proof fn genuine_leader_wins(

@@ -73,7 +73,6 @@ pub fn Board.has(self, entry: Entry) -> Bool {
 pub fn Board.has_player(self, player: Str) -> Bool {
   claim result or every entry in @entries() { entry.run.player != player }
 
-  proof entries_are_the_players_own(@by_player)
   @by_player.has(player)
 }
 
@@ -248,7 +247,6 @@ pub fn Board.winners(self, verdicts: Verdicts, rulings: Rulings) -> List<Entry>?
   }
 
   proof entries_are_the_players_own(@by_player)
-  prove every entry in leaders { @holds(entry) }
   proof pigeonhole(leaders, entry => entry.run.id, verdicts.verified.keys())
   leaders
 }
@@ -425,10 +423,6 @@ fn admit(edit places: List<Entry>, entry: Entry, prizes: Prizes) {
   }
 
   at = places.partition_point(place => sort_key(place) < sort_key(entry))
-  prove every earlier in 0..at { ranking.beats(places[earlier], entry) }
-  prove every later in at..places.size { ranking.beats(entry, places[later]) }
   places.insert(at, entry)
-  prove ranking.is_in_order(places)
-  prove places[at] == entry and every place in old places { places.has(place) }
   places.truncate(prizes)
 }

@@ -351,7 +351,6 @@ proof fn Contest.standings_survive_verdict(self, earlier: Contest, run: Text, ve
       @has_standings(name, shown)
     }
   } by {
-    unfold earlier.has_standings(name, shown)
     unfold @has_standings(name, shown)
     prove every place in shown.places { @boards[name].entries().has(place.entry) }
   }
@@ -426,8 +425,6 @@ proof fn Contest.standings_survive_ruling(self, earlier: Contest, target: Target
       @has_standings(name, shown)
     }
   } by {
-    unfold earlier.has_standings(name, shown)
-    unfold @has_standings(name, shown)
     was = earlier.boards[name]
     if earlier.is_on(target, name) {
       @boards[name].sealed_standings_stay(was, @verdicts, earlier.rulings, @rulings, shown)
@@ -483,10 +480,6 @@ pub proof fn Contest.standings_tell_what_needs_a_check(self, name: Text, shown: 
     if @has_standings(name, other) { other == shown }
   } by {
     @boards[name].standings_are_unique(@verdicts, @rulings, other, shown)
-  }
-
-  prove every place in shown.places { place.is_verified == @verdicts.has(place.entry.run.id) } by {
-    unfold @has_standings(name, shown)
   }
 }
 

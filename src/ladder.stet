@@ -37,7 +37,6 @@ pub fn Ladder.best(self) -> Entry? {
   claim result == @entries().first()
   claim if result is some(top) { @is_led_by(top) } else { @entries().is_empty() }
 
-  proof @entries_are_best_first()
   @by_rank.first()?.value
 }
 

@@ -98,7 +98,6 @@ pub proof fn fewer_prizes_cut_the_ranking(
   claim short == full[..min(count, full.size)]
 
   cut = full[..min(count, full.size)]
-  prove is_ranking(cut, count, entries, excluded)
   ranking_is_unique(short, cut, count, entries, excluded)
 }
 

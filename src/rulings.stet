@@ -52,9 +52,6 @@ pub spec fn Rulings.exclude(self, run: Run) -> Bool {
 // A run is excluded just while some ruling that's in force names it or its player.
 pub proof fn Rulings.only_those_in_force_exclude(self, run: Run) {
   claim @exclude(run) == any id, target in @targets { @is_in_force(id) and target.covers(run) }
-
-  if @against(:player(run.player)).first() is some(id) { prove @is_in_force(id) }
-  if @against(:run(run.id)).first() is some(id) { prove @is_in_force(id) }
 }
 
 pub fn Rulings.ids_against(self, target: Target) -> List<Text> {

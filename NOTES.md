@@ -1,6 +1,10 @@
 # Notes
 
 ## Open questions
+- **Should the worker's exit wait for an excluded run's check?** It doesn't, just as for a displaced
+  run. So if the input ends and nothing else needs a check, that one is stopped without a verdict, and
+  the run is checked again if a lift brings it back. Waiting would let a banned cheat's replay delay
+  the exit by up to `--timeout`.
 - **Which submission is the earlier one?** The one that the worker accepted first. A time from a
   player's device could be forged, so the worker reads none.
 - **When does a board close?** When the game's server says so, in order with the submissions. The

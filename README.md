@@ -5,7 +5,8 @@ A worker that spends scarce replay checks only on the scores that could win a pr
 On each board it finds the runs that would win if every unchecked claim were true, and sends just
 those to replay helpers, several at once. When one proves false, the player's next run or another
 player's moves up and is checked in turn. It publishes standings all the while, and a closed board
-is final as soon as everyone in a prize position is verified.
+is final as soon as everyone in a prize position is verified. Until then, you can ban a player or
+strike a run, and undo that on appeal.
 
 ## Running it
 
@@ -18,6 +19,11 @@ checked. `--helpers N` sets how many checks run at once (2), and `--timeout` lim
 The worker keeps everything in the `--state` folder, so it's safe to kill at any time. When it starts
 again it prints every board, final ones included, so pay a board's prizes once, by its name. It runs
 for as long as its input is open, and then until the prize positions are checked.
+
+**Take care when you copy or restore the folder.** A journal that a bad copy has cut short looks like
+one that a crash interrupted, so the worker starts without the missing runs, verdicts and rulings.
+That can reopen a final board, and give it other winners. Stop the worker first, and compare the copy
+with the original.
 
 | Exit code | Meaning |
 |-|-|
@@ -46,36 +52,73 @@ twice. A board's standings are printed when they change, and its `stage` is `ope
     {"type":"refused","line":8,"reason":"there's no board named dialy"}
     {"type":"standings","board":"daily","stage":"final","places":[{"player":"Lan","score":24,"run":"r1","verified":true}]}
 
+### Bans and strikes
+
+    {"type":"ban","ruling":"c1","player":"Minh"}
+    {"type":"strike","ruling":"c2","run":"r7"}
+    {"type":"lift","ruling":"c1"}
+    {"type":"ask","player":"Minh"}
+
+`ruling` is a unique id that you choose. A ban excludes all of a player's runs, even later ones, and
+a strike excludes one accepted run. An excluded run has no place on a board that isn't final, and
+isn't handed out for a check. A lift ends one ruling for good, and the runs that no other ruling
+excludes come back, with their verdicts and their order in a tie.
+
+A board is final from the line or verdict that makes it so, even before that's printed, and no later
+ruling or lift changes it. The reply to a ban or strike lists in `late_for` the final boards where
+that player or run holds a prize.
+
+`ask` changes nothing. Its reply has the player's runs in order of submission, and the rulings in
+force, oldest first. `verdict` is `valid`, `invalid` or `unchecked`.
+
+    {"type":"player","line":9,"player":"Minh","bans":["c1"],"runs":[{"run":"r7","score":99,"verdict":"unchecked","strikes":["c2"]}]}
+
 ### The checker
 It's started for each check, and reads `{"run":…,"player":…,"score":…,"replay":…}` from standard
 input. It prints `valid` or `invalid`, and exits with 0. Anything else is a crash, which is logged,
 and the run keeps its place and is tried again later. So a checker has to answer `invalid` for moves
-that it can't parse, or they'll hold up their boards.
+that it can't parse, or they'll hold up their boards. On a run's fifth crash since it started, the
+worker prints this once, so that you can look into the run and perhaps strike it.
+
+    {"type":"stuck","run":"r7","player":"Minh"}
 
 ### Size
-Every run stays in memory and in the journal. On a four-core machine, a million runs on three boards
-each took about 10 s to take in, 6 s to restart, 530 MB of memory and 65 MB of disk. Start a new
-state folder between seasons.
+Every run stays in memory and in the journal. On a four-core machine, a million runs by 100,000
+players, on three boards each, took about 10 s to take in, 7 s to restart, 630 MB of memory and 65 MB
+of disk. If each run is by a different player, it takes twice the memory. Start a new state folder
+between seasons.
 
-Each update of a board passes over the lesser and false runs that rank above its last prize, or over
-all its runs if it has fewer players than prizes. With a million of those, an update took 28 ms and
-not 0.3 ms. So send lines without waiting for each reply, and they'll share an update.
+At that size, a thousand bans, strikes, lifts and asks took about 0.1 s, even with a bot's 900,000
+runs at the top of the boards. Asking about that bot took 0.5 s, since the reply lists every run.
+
+An update of a board looks at each player whose best run ranks above its last prize, and passes over
+their false and struck runs. Send lines without waiting for each reply, and they'll share an update.
 
 ## What's proved
 Each proof is about the calls that return, so none rules out a panic or running out of memory.
 
 **Ranking**
-- A board's standings have each player at most once, with their best run that hasn't proved false,
-  in order of score and then of submission. Nobody who should have a place is left out.
+- Until a board is final, its standings have each player at most once, with their best run that
+  hasn't proved false and isn't excluded, in order of score and then of submission. Nobody who should
+  have a place is left out.
 - A board is final exactly when it's closed and all its places are verified. Its winners are then
-  the only ones possible, whatever checking the other runs would find.
-- A run in a closed board's prize position wins if it's genuine, so its check can't be skipped.
-- No run leaves a board, no verdict is replaced, and no later change alters a final board's winners.
+  the only ones possible among the runs that aren't excluded at that moment, whatever checking the
+  other runs would find.
+- No later line or verdict changes a final board's standings, even a ban, a strike or a lift.
+- While the rulings stay the same, a run in a closed board's prize position wins if it's genuine, so
+  its check can't be skipped.
+- No run that was entered on a board is forgotten, and no verdict is replaced.
+
+**Rulings**
+- A run is excluded exactly while a ban on its player or a strike on it is in force.
+- A ruling comes into force only by its own line, and ends only by its own lift, which is for good.
 
 **Input**
-- Each line that isn't blank gets one reply. It's accepted exactly when it's a well-formed request
-  that opens a new board, closes a known one, submits a new run to known boards of which one is open,
-  or repeats a request that was accepted. A refusal or a repeat changes no board.
+- Each line that isn't blank gets one reply. A well-formed `ask` gets its answer, and changes nothing.
+  Any other line is accepted exactly when it's a well-formed request that opens a new board, closes a
+  known one, submits a new run to known boards of which one is open, bans a player or strikes a known
+  run under a new id, lifts a known ruling, or repeats a request that was accepted. A refusal or a
+  repeat changes no board and no ruling.
 - An accepted line does what it says. A new run is entered on each open board that it names, and on
   no other, and a board closes when it's told to, and not otherwise.
 - Lines that arrive together are taken in order. Once the worker hears of a failed read, it stops
@@ -83,7 +126,7 @@ Each proof is about the calls that return, so none rules out a panic or running 
 
 The proofs also let a line with half a surrogate pair be refused. That it's refused just when an id or
 a replay has one is only tested. So are splitting the input into lines and passing those through the
-queue, a refusal's reason and the `late_for` list.
+queue, a refusal's reason, the `late_for` list, and gathering the runs and rulings for an `ask`.
 
 **Output**
 - Whenever the worker waits for news or finishes, it has printed every board's present standings.
@@ -104,8 +147,11 @@ The JSON's field names and line endings are only tested.
   that run's id, unless that has one already. An id means the same run on every board.
 - A check only yields a verdict if the checker exited with 0 and printed that word. A crashed check
   records none, and no line of input can give one.
+- A `stuck` line is added to the output when a crash brings its run's count to five, and on no other
+  news.
 
-Passing runs and verdicts through the queues is only tested, as is that a check begins at once.
+Passing runs and verdicts through the queues is only tested, as is that a check begins at once, and
+that a run's count of crashes lasts from one check to the next.
 
 **Restarts**
 - Each record in the journal has all the changes since the one before. Replaying it on the contest as
@@ -119,6 +165,8 @@ That opening it replays every record, in order, is only tested.
   boards, crashing checkers, lines that are sent again, and kills and power cuts in the middle of a
   save. They compare each reply and the winners, and see that each check was needed within 100 ms of
   when it began. A script compares the winners of a million runs through the built program.
+- Rulings, against a second plain model, in any order with submissions, verdicts, asks and restarts.
+  A script times a thousand of those lines among a million runs, and compares the winners.
 - The order of checks, retries, time limits, and that the worker ever finishes or gives up.
 - That nothing accepted or final is lost, under simulated kills, power cuts and failing or full disks.
   A script kills the built worker 300 times as it starts its checkers, and restarts it at once.

@@ -4,6 +4,7 @@
 A bot has the best half of the runs. One run's check never ends, so the closed boards stay
 provisional, and each ruling has to work out again whether they're final.
 """
+import atexit
 import json
 import os
 import random
@@ -41,6 +42,7 @@ os.chmod("checker", 0o755)
 
 command = [os.environ["PROGRAM"], "--state", "state", "--checker", "./checker"]
 worker = subprocess.Popen(command, stdin=subprocess.PIPE, stdout=subprocess.PIPE)
+atexit.register(worker.kill)
 feeder = subprocess.Popen(["cat", "feed"], stdout=worker.stdin)
 last_standings = {}
 

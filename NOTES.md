@@ -1,10 +1,12 @@
 # Notes
 
 ## Open questions
-- **Should the worker's exit wait for an excluded run's check?** It doesn't, just as for a displaced
-  run. So if the input ends and nothing else needs a check, that one is stopped without a verdict, and
-  the run is checked again if a lift brings it back. Waiting would let a banned cheat's replay delay
-  the exit by up to `--timeout`.
+- **Should a `raise` reopen a final board?** It doesn't. The ticket wants a raise to work after a board
+  has closed, but rule 7 says that a final board never changes, and its prizes are paid once. So a
+  raise works on a closed board until it's final, and is then refused if anyone is left who could take
+  a new place. A board whose leaders are verified is final the moment it closes, so a late sponsor
+  will often be refused. Allowing it would need a second `final` line that the payer can tell from the
+  first, and a decision on whether rulings made since the first one count.
 - **Which submission is the earlier one?** The one that the worker accepted first. A time from a
   player's device could be forged, so the worker reads none.
 - **When does a board close?** When the game's server says so, in order with the submissions. The
@@ -19,19 +21,21 @@
   catch that, at the cost of more syncs for each save.
 
 ## Rules that always hold
-1. Every prize goes to a run that a checker has verified, and only a ruling or the checker's
-   `invalid` ever disqualifies a run.
+1. Every prize, old or added, goes to a run that a checker has verified, and only a ruling or the
+   checker's `invalid` ever disqualifies a run.
 2. A board's winners are the same as if every run had been checked, leaving out just those that were
    excluded when it became final.
 3. A player appears once on a board, with their best run, and a tie goes to the earlier submission.
 4. A checker that crashes never disqualifies anyone.
 5. No check is spent on a run that isn't in a prize position, and a closed board is final as soon as
    the unchecked runs can't matter.
-6. An accepted run, ruling or lift is never lost, even if the worker is killed.
+6. An accepted run, ruling, lift or raise is never lost, even if the worker is killed.
 7. A board is final from the line or verdict that makes it so, printed yet or not. It never changes
-   after that, whatever is banned, struck or lifted, and even if the worker is killed.
+   after that, whatever is banned, struck, lifted or raised, and even if the worker is killed.
 8. A run is excluded while any ban on its player or strike on it is in force. It then has no place on
    a board that isn't final, and isn't handed out for a check.
+9. Prizes are never taken away. Adding some never costs anyone their place, or changes the order of
+   those who have one.
 
 ## Other rules
 - A score is a whole number of 64 bits, and higher is better.
@@ -41,8 +45,13 @@
   moves in an encoding such as Base64.
 - A run that names an unknown board is refused whole. One that's late for some of its boards counts
   on the rest, and one that's late for all of them is refused.
-- A run's id can't be used for a different submission, and a board can't be reopened or have its
-  number of prizes changed.
+- A run's id can't be used for a different submission, and a board can't be reopened.
+- An `open` or a `raise` with a total that the board has, or once had, is a repeat, even once the board
+  is final. A total that a raise skipped over isn't one that it had.
+- A final board takes a higher total only if the new places have to stay empty, because each of its
+  players has a prize or only false runs. An excluded run still stands in the way, since its ruling
+  may be lifted, or may have come after the board was final.
+- A total in a refusal's reason has commas, as in "1,200 prizes".
 - A board with fewer genuine players than prizes is final with fewer winners. So a ruling that
   excludes a closed board's last run makes it final with none, and a lift can't undo that.
 - To replace a ruling, send the new one before the lift, or a board may become final between them.

@@ -9,6 +9,8 @@ pub type Prizes = Int where it >= 1
 
 pub type Board {
   pub readonly prizes: Prizes,
+  // The totals that it had before, so that a line that's sent again can be told from a new one.
+  earlier_prizes: Set<Int> = Set(),
   pub readonly is_closed: Bool = false,
   // Only each player's best run is ranked against the others, so a flood of lesser runs doesn't
   // slow down the standings.
@@ -40,9 +42,12 @@ pub spec fn are_distinct(entry: Entry, other: Entry) -> Bool {
 pub fn Board.new(prizes: Prizes) -> Board {
   claim result.prizes == prizes and not result.is_closed and result.entries().is_empty()
   claim result.sealed_winners is none
+  claim every total: Int { result.has_had(total) == (total == prizes) }
 
   Board { prizes }
 }
+
+pub fn Board.has_had(self, prizes: Int) -> Bool { prizes == @prizes or @earlier_prizes.has(prizes) }
 
 pub spec fn Board.entries(self) -> [Entry] { entries_of(@by_player) }
 
@@ -102,6 +107,17 @@ pub fn Board.close(edit self) {
   claim @sealed_winners == old @sealed_winners
 
   @is_closed = true
+}
+
+pub fn Board.raise(edit self, prizes: Prizes) {
+  proved require prizes > @prizes
+  claim @prizes == prizes
+  claim every total: Int {
+    @has_had(total) == (total == prizes or (old self).has_had(total))
+  }
+
+  @earlier_prizes.add(@prizes)
+  @prizes = prizes
 }
 
 // A closed board takes no more runs. It's final once its winners are known.
@@ -249,6 +265,20 @@ pub fn Board.winners(self, verdicts: Verdicts, rulings: Rulings) -> List<Entry>?
   proof entries_are_the_players_own(@by_player)
   proof pigeonhole(leaders, entry => entry.run.id, verdicts.verified.keys())
   leaders
+}
+
+// Some player has a run that hasn't proved false, and isn't among the `winners`. Rulings don't come
+// into it, since one may be lifted, or may have been too late for this board.
+pub fn Board.has_runner_up(self, winners: [Entry], verdicts: Verdicts) -> Bool {
+  claim result == any entry in @entries() {
+    not verdicts.refuted.has(entry.run.id)
+      and every winner in winners { winner.run.player != entry.run.player }
+  }
+
+  players = Set.of(winners.map(winner => winner.run.player))
+  @by_player.any((player, own) => {
+    not players.has(player) and own.rows().any((_, entry) => not verdicts.refuted.has(entry.run.id))
+  })
 }
 
 // This is the board that `was`, with its winners sealed if it was final, and otherwise unchanged.

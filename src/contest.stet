@@ -14,6 +14,7 @@ pub type Change =
   | judge(run: Text, verdict: Verdict)
   | exclude(ruling: Text, target: Target)
   | lift(ruling: Text)
+  | raise(board: Text, prizes: Prizes)
 
 // A change that was made before is a repeat. It's harmless, so a sender can retry after a crash.
 pub type Effect = changed | repeat
@@ -21,6 +22,8 @@ pub type Effect = changed | repeat
 pub type Refusal =
   | unknown_board(Text)
   | other_prizes(Prizes)
+  | has_more_prizes(Prizes)
+  | final_board
   | id_taken
   | no_open_board
   | unknown_run(Text)
@@ -33,6 +36,8 @@ Refusal is Shown {
       :unknown_board(name) => "there's no board named {name}"
       :other_prizes(prizes) =>
         "the board already exists, with {prizes.with_noun("prize", "prizes")}"
+      :has_more_prizes(prizes) => "the board already has {prizes.with_noun("prize", "prizes")}"
+      :final_board => "the board is final, so it can't have more winners"
       :id_taken => "a different submission has this run's id"
       :no_open_board => "the run names no board that's still open"
       :unknown_run(id) => "there's no run with the id {id}"
@@ -82,7 +87,8 @@ pub fn Contest.new() -> Contest {
 // The change has been made, so making it again is a repeat.
 pub spec fn Contest.reflects(self, change: Change) -> Bool {
   match change {
-    :open(name, prizes) => @boards.get(name) is some(named) and named.prizes == prizes
+    :open(name, prizes) | :raise(name, prizes) =>
+      @boards.get(name) is some(named) and named.has_had(prizes)
     :submit(sent) => @runs.get(sent.run.id) is some(accepted)
       and accepted.entry.run.value == sent.run
       and accepted.boards == sent.boards
@@ -105,6 +111,10 @@ pub spec fn Contest.is_ready_for(self, change: Change) -> Bool {
     :exclude(id, target) => not @rulings.targets.has(id)
       and if target is :run(run) { @runs.has(run) }
     :lift(id) => @rulings.is_in_force(id)
+    :raise(name, prizes) => @boards.get(name) is some(named)
+      and prizes > named.prizes
+      and not (named.winners(@verdicts, @rulings) is some(winners)
+        and named.has_runner_up(winners, @verdicts))
   }
 }
 
@@ -208,6 +218,7 @@ pub fn Contest.apply(edit self, change: Change) -> Effect {
     :judge(run, verdict) => @judge(run, verdict)
     :exclude(id, target) => @exclude(id, target)
     :lift(id) => @lift(id)
+    :raise(name, prizes) => @raise(name, prizes)
   }
 }
 
@@ -254,11 +265,26 @@ spec fn gains(was: Board, now: Board, entry: Entry) -> Bool {
 
 fn Contest.open(edit self, name: Text, prizes: Prizes) -> Effect {
   if @boards.get(name) is some(existing) {
-    if existing.prizes != prizes { fail Refusal.other_prizes(existing.prizes) }
+    if not existing.has_had(prizes) { fail Refusal.other_prizes(existing.prizes) }
     return :repeat
   }
 
   @boards[name] = Board.new(prizes)
+  :changed
+}
+
+fn Contest.raise(edit self, name: Text, prizes: Prizes) -> Effect {
+  edit named = @boards.get(name) else fail Refusal.unknown_board(name)
+  if named.has_had(prizes) { return :repeat }
+  if prizes < named.prizes { fail Refusal.has_more_prizes(named.prizes) }
+
+  // A final board never changes, so it only takes places that will stay empty.
+  if named.winners(@verdicts, @rulings) is some(winners)
+      and named.has_runner_up(winners, @verdicts) {
+    fail Refusal.final_board
+  }
+
+  named.raise(prizes)
   :changed
 }
 
@@ -521,7 +547,7 @@ pub fn Contest.history_of(self, player: Text) -> History {
 // `apply` proves that a change leaves the standings of every other board as they were.
 pub spec fn Contest.may_affect(self, change: Change, name: Text) -> Bool {
   match change {
-    :open(named, _) | :close(named) => named == name
+    :open(named, _) | :raise(named, _) | :close(named) => named == name
     :submit(sent) => sent.boards.has(name)
     :judge(run, _) => @runs.get(run) is some(accepted) and accepted.boards.has(name)
     :exclude(_, target) => @is_on(target, name)
@@ -534,7 +560,7 @@ pub fn Contest.boards_affected_by(self, change: Change) -> List<Text> {
   claim every name: Text { result.has(name) == @may_affect(change, name) }
 
   match change {
-    :open(name, _) | :close(name) => [name]
+    :open(name, _) | :raise(name, _) | :close(name) => [name]
     :submit(submission) => submission.boards
     :judge(run, _) => @runs[run].boards
     :exclude(_, target) => @boards_of(target)

@@ -156,3 +156,54 @@ test "a closed board whose only run is excluded is final without winners" {
   _ = contest.apply(:lift("c1"))
   expect contest.standings("daily") == Standings { stage: :final, places: [] }
 }
+
+test "a raise moves the next players up, on that board alone, even once it has closed" {
+  var contest = two_verified_players()
+  _ = contest.apply(submission("d", "Hoa", 99, ["daily", "weekly"]))
+  if each(false, true) { _ = contest.apply(:close("daily")) }
+  expect contest.leaders_of("daily") == "d"
+
+  expect contest.apply(:raise("daily", each(3, Int.max_value()))) == :changed
+  expect contest.leaders_of("daily") == "d a b" and contest.leaders_of("weekly") == "d a"
+}
+
+test "a total that a board has had is a repeat, and no other lower one is taken" {
+  var contest = daily_and_weekly()
+  for total in [3, 5] { expect contest.apply(:raise("weekly", total)) == :changed }
+  for total in [2, 3, 5] {
+    expect contest.apply(:raise("weekly", total)) == :repeat
+    expect contest.apply(:open("weekly", total)) == :repeat
+  }
+
+  expect contest.apply(:raise("weekly", each(1, 4))) fails :has_more_prizes(5)
+  expect contest.apply(:open("weekly", each(1, 4, 6))) fails :other_prizes(5)
+  expect contest.apply(:raise("wekly", 9)) fails :unknown_board("wekly")
+  expect contest.boards["weekly"].prizes == 5
+}
+
+test "a raise can't give a final board another winner, whatever has been ruled" {
+  var contest = two_verified_players()
+  close = Change.close("daily")
+  ban = Change.exclude("c1", :player("Minh"))
+  changes: List<Change> = each([close], [close, ban], [ban, close], [ban, close, :lift("c1")])
+  for change in changes { _ = contest.apply(change) }
+
+  expect contest.apply(:raise("daily", 2)) fails :final_board
+  expect contest.apply(:open("daily", 2)) fails :other_prizes(1)
+  expect contest.leaders_of("daily") == "a" and contest.standings("daily").stage == :final
+}
+
+test "a final board takes a raise that's sent again, or one whose places have to stay empty" {
+  var contest = two_verified_players()
+  _ = contest.apply(submission("d", "Hoa", 1, ["daily"]))
+  _ = contest.apply(:raise("daily", 2))
+  _ = contest.apply(:close("daily"))
+  if each(false, true) { _ = contest.apply(:exclude("c1", :run("a"))) }
+  expect contest.apply(:raise("daily", each(1, 2))) == :repeat
+  expect contest.apply(:raise("daily", 4)) fails :final_board
+
+  _ = contest.apply(:judge("d", :invalid))
+  expect contest.apply(:raise("daily", 4)) == :changed
+  expect contest.apply(:raise("daily", 3)) fails :has_more_prizes(4)
+  expect contest.leaders_of("daily") == "a b" and contest.standings("daily").stage == :final
+}

@@ -103,7 +103,7 @@ fn Desk.receive_change(edit self, change: Change) {
   missed: List<Text> = match change {
     :submit(submission) => @contest.boards_missed_by(submission.run.id)
     :exclude(_, target) => @contest.boards_won_by(target)
-    :open(_, _) | :close(_) | :judge(_, _) | :lift(_) => []
+    :open(_, _) | :raise(_, _) | :close(_) | :judge(_, _) | :lift(_) => []
   }
 
   @replies += protocol.accepted(@lines_read, missed)

@@ -1,4 +1,4 @@
-import ./lines { ask, ban, close, lift, open, strike, submit, summarize }
+import ./lines { ask, ban, close, lift, open, raise, strike, submit, summarize }
 import ./referee { Offer, Referee, RulingId }
 import ./story { BoardName, Exchange, Few }
 
@@ -125,6 +125,31 @@ test "a reply says why a ruling or a lift was refused" {
     `{"type":"accepted","line":3}`,
     `{"type":"refused","line":4,"reason":"a different ruling has this id"}`,
   ]
+}
+
+test "a raise prints the standings only if they change" {
+  var desk = Desk.new(Contest.new())
+  _ = desk.report_after(
+    open("daily", 1) + submit("a", "Lan", 9, "daily") + submit("b", "An", 7, "daily")
+  )
+  expect desk.report_after(raise("daily", 2)) == ["accepted 4", "daily open: a? b?"]
+  expect desk.report_after(raise("daily", 3)) == ["accepted 5"]
+}
+
+test "a board is final from its last verdict, even if a raise comes before that's printed" {
+  var desk = Desk.new(Contest.new())
+  _ = desk.report_after(
+    open("daily", 1)
+      + submit("a", "Lan", 9, "daily")
+      + submit("b", "An", 7, "daily")
+      + close("daily")
+  )
+  desk.receive_verdict("a", :valid)
+  desk.receive_line(raise("daily", 2))
+
+  output = desk.take_report().text()
+  expect summarize(output) == ["refused 5", "daily final: a"]
+  expect output.contains(`"reason":"the board is final, so it can't have more winners"`)
 }
 
 type Step =

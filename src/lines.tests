@@ -5,6 +5,10 @@ pub fn open(board: Str, prizes: Int) -> Text {
   "\{\"type\":\"open\",\"board\":\"{board}\",\"prizes\":{prizes}}\n"
 }
 
+pub fn raise(board: Str, prizes: Int) -> Text {
+  "\{\"type\":\"raise\",\"board\":\"{board}\",\"prizes\":{prizes}}\n"
+}
+
 pub fn close(board: Str) -> Text { "\{\"type\":\"close\",\"board\":\"{board}\"}\n" }
 
 // `boards` is a list of names with spaces between them.

@@ -9,6 +9,7 @@ type Name = Text where not it.is_empty(), "can't be empty"
 
 type Request =
   | open(OpenRequest)
+  | raise(RaiseRequest)
   | submit(SubmitRequest)
   | close(CloseRequest)
   | ban(BanRequest)
@@ -17,6 +18,7 @@ type Request =
   | ask(AskRequest)
 
 data OpenRequest { board: Name, prizes: Prizes }
+data RaiseRequest { board: Name, prizes: Prizes }
 data SubmitRequest { run: Name, player: Name, score: Int, boards: List<Name>, replay: Text }
 data CloseRequest { board: Name }
 data BanRequest { ruling: Name, player: Name }
@@ -37,6 +39,9 @@ spec fn Request.asks_for(self, command: Command) -> Bool {
   match self {
     :open(request) =>
       command is :change(:open(name, prizes)) and name == request.board and prizes == request.prizes
+    :raise(request) => command is :change(:raise(name, prizes))
+      and name == request.board
+      and prizes == request.prizes
     :submit(request) => command is :change(:submit(sent))
       and sent.run.id == request.run
       and sent.run.player == request.player
@@ -77,6 +82,7 @@ pub fn read_command(line: [u8]) -> Command {
   change: Change = match json.decode<Request>(line) {
     :ask(request) => return :ask(request.player)
     :open(request) => :open(request.board, request.prizes)
+    :raise(request) => :raise(request.board, request.prizes)
     :submit(request) => {
       run = Run {
         id: request.run,

@@ -8,6 +8,7 @@ test "each kind of line is read" {
   run = Run { id: "a", player: "Đức", score: 9, replay: "x" }
   expect read_command(submit_line) == :change(:submit(Submission { run, boards: ["Huế"] }))
   expect read_command(`{"type":"open","board":"Huế","prizes":3}`) == :change(:open("Huế", 3))
+  expect read_command(`{"type":"raise","board":"Huế","prizes":5}`) == :change(:raise("Huế", 5))
   expect read_command(`{"board":"Huế","type":"close"}`) == :change(:close("Huế"))
   expect read_command(`{"type":"ask","player":"Đức"}`) == :ask("Đức")
 }
@@ -16,6 +17,10 @@ test "a malformed line is refused" {
   line = each(
     `{"type":"open","board":"daily","prizes":0}`,
     `{"type":"open","board":"","prizes":1}`,
+    `{"type":"raise","board":"daily","prizes":0}`,
+    `{"type":"raise","board":"daily","prizes":2.5}`,
+    `{"type":"raise","board":"daily"}`,
+    `{"type":"raise","board":"","prizes":2}`,
     `{"type":"judge","run":"a","verdict":"valid"}`,
     `{"type":"close"}`,
     `{"type":"ask","player":""}`,
@@ -92,6 +97,7 @@ fn samples(text_for: fn(Str) -> Text) -> List<(Text, Change)> {
 
   [
     (`{"type":"open","board":"$board","prizes":1,"note":"$ignored"}`, :open(board, 1)),
+    (`{"type":"raise","board":"$board","prizes":2,"note":"$ignored"}`, :raise(board, 2)),
     (`{"type":"close","board":"$board","note":"$ignored"}`, :close(board)),
     (
       `{"type":"ban","ruling":"$ruling","player":"$player","run":"$ignored"}`,

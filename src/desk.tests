@@ -156,6 +156,8 @@ type Step =
   | submit(Offer)
   | check(choice: u8)
   | close(BoardName)
+  | raise(BoardName, Total)
+  | open_again(BoardName, Total)
   | ban(RulingId, player: Few)
   | strike(RulingId, choice: u8)
   | lift(RulingId)
@@ -163,6 +165,7 @@ type Step =
   | report
   | restart
 
+type Total = Int where 1 <= it <= 5
 type Steps = List<Step> where it.size <= 60
 
 // A desk and the model, side by side.
@@ -196,6 +199,8 @@ fn Trial.play(edit self, step: Step) {
   match step {
     :submit(offer) => @send(@model.submit(offer))
     :close(name) => @send(@model.close(name))
+    :raise(name, total) => @send(@model.raise(name, total))
+    :open_again(name, total) => @send(@model.open(name, total))
     :ban(id, player) => @send(@model.ban(id, player))
     :strike(id, choice) => @send(@model.strike(id, Int(choice) % (@model.runs.size + 1)))
     :lift(id) => @send(@model.lift(id))
@@ -218,7 +223,7 @@ fn Trial.play(edit self, step: Step) {
   @model.note_final_boards()
 }
 
-test "replies and standings match the model, however rulings, verdicts and reports are mixed" (
+test "replies and standings match the model, however rulings, raises and verdicts are mixed" (
   prizes: [Few; 3],
   first_runs: [(Offer, Bool); 5],
   steps: Steps,

@@ -708,6 +708,7 @@ test "the winners are the same as if every run had been checked" (
       for attempt in turn.attempts { sender.send(model.submit(attempt)) }
       match turn.extra {
         :nothing => {}
+        :raise(name) => sender.send(model.raise(name))
         :close(name) => sender.send(model.close(name))
         :send_again(choice) => sender.send(model.earlier_line(choice))
       }

@@ -1,5 +1,5 @@
-// A plain model of rulings, which shares no code with the worker. After every step, it ranks each
-// board from scratch, and notes the winners of any that has become final.
+// A plain model of rulings and raises, which shares no code with the worker. After every step, it
+// ranks each board from scratch, and notes the winners of any that has become final.
 import ./lines
 import ./story { BoardName, Exchange, Few }
 
@@ -12,11 +12,13 @@ pub data Offer { player: Few, score: Few, skips: BoardName, is_genuine: Bool }
 data Ruling { line: Text, name: Text, is_in_force: Bool = true }
 
 data Table {
-  prizes: Int,
+  totals: List<Int>,  // each number of prizes that it has had
   is_closed: Bool = false,
   runs: List<Int> = [],
   winners: List<Int>? = none,
 }
+
+fn Table.prizes(self) -> Int { @totals[@totals.size - 1] }
 
 pub type Referee {
   boards: Map<BoardName, Table> = Map(),
@@ -45,7 +47,7 @@ fn Referee.rank(self, board: Table, counts: fn(Int) -> Bool) -> List<Int> {
     }
   }
 
-  places.truncate(board.prizes)
+  places.truncate(board.prizes())
   places
 }
 
@@ -78,8 +80,28 @@ pub fn Referee.standings(self, name: BoardName) -> Text {
 }
 
 pub fn Referee.open(edit self, name: BoardName, prizes: Int) -> Exchange {
-  @boards[name] = Table { prizes }
-  Exchange { line: lines.open(name.name, prizes), reply: "accepted" }
+  totals = @boards.get_or_insert(name, Table { totals: [prizes] }).totals
+  reply = if totals.has(prizes) { "accepted" } else { "refused" }
+  Exchange { line: lines.open(name.name, prizes), reply }
+}
+
+pub fn Referee.raise(edit self, name: BoardName, prizes: Int) -> Exchange {
+  line = lines.raise(name.name, prizes)
+  board = @boards[name]
+  if board.totals.has(prizes) { return Exchange { line, reply: "accepted" } }
+  if prizes < board.prizes() or @could_gain_a_winner(board) {
+    return Exchange { line, reply: "refused" }
+  }
+
+  @boards[name].totals.push(prizes)
+  Exchange { line, reply: "accepted" }
+}
+
+// The board is final, and has more players whose runs may be genuine than it has winners.
+fn Referee.could_gain_a_winner(self, board: Table) -> Bool {
+  winners = board.winners else return false
+  standing = board.runs.filter(run => @runs[run].is_genuine or not @checked.has(run))
+  Set.of(standing.map(run => @runs[run].player)).size > winners.size
 }
 
 pub fn Referee.close(edit self, name: BoardName) -> Exchange {

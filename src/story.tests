@@ -14,7 +14,7 @@ type Skips = List<BoardName> where it.size <= 2
 // A crash can come so soon that the turn's lines are unread, or written and not yet synced.
 pub type Soon = Int where 0 <= it <= 12
 
-pub type Extra = nothing | close(BoardName) | send_again(u8)
+pub type Extra = nothing | raise(BoardName) | close(BoardName) | send_again(u8)
 pub type Ending = go_on | pause | settle | kill(ms: Soon) | power_cut(ms: Soon)
 pub data Turn { attempts: Attempts, extra: Extra, ending: Ending }
 type Attempts = List<Attempt> where it.size <= 3
@@ -38,6 +38,13 @@ fn Model.remember(edit self, line: Text, reply: Text) -> Exchange {
 pub fn Model.open(edit self, name: BoardName, prizes: Int) -> Exchange {
   @boards[name] = ModelBoard { prizes }
   @remember(lines.open(name.name, prizes), "accepted")
+}
+
+// Whether a closed board takes a new total depends on how far its checks have got, so it's only
+// sent the one that it has.
+pub fn Model.raise(edit self, name: BoardName) -> Exchange {
+  if @boards[name].is_open { @boards[name].prizes += 1 }
+  @remember(lines.raise(name.name, @boards[name].prizes), "accepted")
 }
 
 pub fn Model.close(edit self, name: BoardName) -> Exchange {

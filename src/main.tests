@@ -582,6 +582,30 @@ test "whatever fails, no accepted ruling is lost and a final board keeps its win
   })
 }
 
+test "whatever fails, no accepted raise is lost and the added prizes are checked" with scenarios {
+  requests = [raise("daily", 2), close("daily"), raise("daily", 3)]
+
+  with_tool(() => {
+    _ = output_for([
+      open("daily", 1),
+      submit("a", "Lan", 9, "daily"),
+      submit("b", "Minh", 8, "daily", "false"),
+      submit("c", "Hoa", 7, "daily"),
+      submit("d", "An", 6, "daily"),
+      submit("e", "Đức", 5, "daily"),
+    ])
+    first = simulate(() => run_command(arguments, input: requests.join("")))
+    power_loss()
+
+    heard = summarize(whole_lines(first.stdout))
+    accepted = heard.count(line => line.starts_with("accepted"))
+    expect output_for(requests[accepted..]).last() == "daily final: a c d"
+    expect heard.all(line => not line.contains("final") or line == "daily final: a c d")
+    expect output_for([open("daily", 1), open("daily", 2), open("daily", 3)])
+      == ["daily final: a c d"] + all_accepted(3)
+  })
+}
+
 test "a run that can't be saved isn't accepted" with scenarios {
   with_tool(() => {
     process = start_command(arguments)

@@ -1,8 +1,9 @@
 #!/usr/bin/env python3
-"""Times a thousand bans, strikes, lifts and asks among a million runs by 100,000 players.
+"""Times a thousand bans, strikes, lifts and asks among a million runs by 100,000 players, and then
+a thousand raises.
 
 A bot has the best half of the runs. One run's check never ends, so the closed boards stay
-provisional, and each ruling has to work out again whether they're final.
+provisional, and each ruling or raise has to work out again whether they're final.
 """
 import atexit
 import json
@@ -82,6 +83,14 @@ seconds = time.monotonic() - start
 print(f"{len(rulings)} lines took {seconds:.2f} s")
 assert [json.loads(reply)["type"] for reply in replies] == ["accepted"] * 800 + ["player"] * 200
 assert seconds < 5
+
+start = time.monotonic()
+replies = send([{"type": "raise", "board": "daily", "prizes": total} for total in range(11, 1011)])
+seconds = time.monotonic() - start
+print(f"{len(replies)} raises took {seconds:.2f} s")
+assert [json.loads(reply)["type"] for reply in replies] == ["accepted"] * 1000
+assert seconds < 5
+prizes["daily"] = 1010
 
 [answer] = send([{"type": "ask", "player": "bot"}])
 assert [run["run"] for run in json.loads(answer)["runs"]] == [f"r{n}" for n in range(500_000, 10**6)]

@@ -34,6 +34,7 @@ pub type Board {
     if @holds(entry) and @holds(other) { entry == other or are_distinct(entry, other) }
   }
   claim if @sealed_winners is not none { @is_closed }
+  claim every total in @earlier_prizes { total < @prizes }
 
 pub spec fn are_distinct(entry: Entry, other: Entry) -> Bool {
   entry.number != other.number and entry.run.id != other.run.id
@@ -41,13 +42,18 @@ pub spec fn are_distinct(entry: Entry, other: Entry) -> Bool {
 
 pub fn Board.new(prizes: Prizes) -> Board {
   claim result.prizes == prizes and not result.is_closed and result.entries().is_empty()
-  claim result.sealed_winners is none
-  claim every total: Int { result.has_had(total) == (total == prizes) }
+  claim result.sealed_winners is none and result.has_one_total()
 
   Board { prizes }
 }
 
 pub fn Board.has_had(self, prizes: Int) -> Bool { prizes == @prizes or @earlier_prizes.has(prizes) }
+
+pub spec fn Board.has_one_total(self) -> Bool { @earlier_prizes.is_empty() }
+
+pub spec fn Board.has_totals_of(self, was: Board) -> Bool {
+  @prizes == was.prizes and identical(@earlier_prizes, was.earlier_prizes)
+}
 
 pub spec fn Board.entries(self) -> [Entry] { entries_of(@by_player) }
 
@@ -84,7 +90,7 @@ pub fn Board.has_player(self, player: Str) -> Bool {
 pub fn Board.enter(edit self, entry: Entry) {
   proved require not @is_closed
   proved require every other in @entries() { are_distinct(entry, other) }
-  claim @prizes == old @prizes and not @is_closed
+  claim @has_totals_of(old self) and not @is_closed
   claim @entries().has(entry)
   claim every other in (old self).entries() { @entries().has(other) }
   claim every other in @entries() { other == entry or (old self).entries().has(other) }
@@ -103,7 +109,7 @@ pub fn Board.enter(edit self, entry: Entry) {
 }
 
 pub fn Board.close(edit self) {
-  claim @is_closed and @prizes == old @prizes and @entries() == (old self).entries()
+  claim @is_closed and @has_totals_of(old self) and @entries() == (old self).entries()
   claim @sealed_winners == old @sealed_winners
 
   @is_closed = true
@@ -111,10 +117,7 @@ pub fn Board.close(edit self) {
 
 pub fn Board.raise(edit self, prizes: Prizes) {
   proved require prizes > @prizes
-  claim @prizes == prizes
-  claim every total: Int {
-    @has_had(total) == (total == prizes or (old self).has_had(total))
-  }
+  claim @prizes == prizes and @is_raised_from(old self)
 
   @earlier_prizes.add(@prizes)
   @prizes = prizes
@@ -130,6 +133,11 @@ pub spec fn Standings.entries(self) -> [Entry] { @places.map(place => place.entr
 
 pub spec fn Standings.has_unverified(self, run: Run) -> Bool {
   any place in @places { place.entry.run.value == run and not place.is_verified }
+}
+
+// Each of the `earlier` places is held as it was, and any others come after them.
+pub spec fn Standings.extends(self, earlier: Standings) -> Bool {
+  earlier.places.size <= @places.size and every at, place in earlier.places { @places[at] == place }
 }
 
 // The entries that no ruling excludes.
@@ -269,21 +277,99 @@ pub fn Board.winners(self, verdicts: Verdicts, rulings: Rulings) -> List<Entry>?
 
 // Some player has a run that hasn't proved false, and isn't among the `winners`. Rulings don't come
 // into it, since one may be lifted, or may have been too late for this board.
-pub fn Board.has_runner_up(self, winners: [Entry], verdicts: Verdicts) -> Bool {
-  claim result == any entry in @entries() {
+spec fn Board.has_runner_up(self, winners: [Entry], verdicts: Verdicts) -> Bool {
+  any entry in @entries() {
     not verdicts.refuted.has(entry.run.id)
       and every winner in winners { winner.run.player != entry.run.player }
   }
+}
 
+// A final board never changes, so it only takes more places if they have to stay empty.
+pub spec fn Board.is_raisable(self, verdicts: Verdicts, rulings: Rulings) -> Bool {
+  opaque
+  every shown: Standings {
+    if @has_standings(verdicts, rulings, shown) and shown.stage == :final {
+      not @has_runner_up(shown.entries(), verdicts)
+    }
+  }
+}
+
+pub fn Board.can_raise(self, verdicts: Verdicts, rulings: Rulings) -> Bool {
+  proved require @has_sound_seal(verdicts)
+  claim result == @is_raisable(verdicts, rulings)
+
+  winners = @winners(verdicts, rulings) else return true
+  spec announced = Standings {
+    stage: :final,
+    places: winners.map(entry => Place { entry, is_verified: true }),
+  }
+
+  prove announced.entries() == winners and @has_standings(verdicts, rulings, announced)
+  prove every shown: Standings {
+    if @has_standings(verdicts, rulings, shown) { shown == announced }
+  } by {
+    @standings_are_unique(verdicts, rulings, shown, announced)
+  }
+
+  not @leaves_someone_out(winners, verdicts)
+}
+
+fn Board.leaves_someone_out(self, winners: [Entry], verdicts: Verdicts) -> Bool {
+  claim result == @has_runner_up(winners, verdicts)
+
+  proof entries_are_the_players_own(@by_player)
   players = Set.of(winners.map(winner => winner.run.player))
-  @by_player.any((player, own) => {
-    not players.has(player) and own.rows().any((_, entry) => not verdicts.refuted.has(entry.run.id))
-  })
+  @by_player.any((player, own) => not players.has(player) and not own.has_only(verdicts.refuted))
+}
+
+// This is the board that `was`, with more prizes.
+pub spec fn Board.is_raised_from(self, was: Board) -> Bool {
+  @prizes > was.prizes
+    and (every total: Int { @has_had(total) == (total == @prizes or was.has_had(total)) })
+    and @is_closed == was.is_closed
+    and identical(@by_player, was.by_player)
+    and @sealed_winners == was.sealed_winners
+}
+
+pub proof fn Board.raise_keeps_places(
+  self,
+  was: Board,
+  verdicts: Verdicts,
+  rulings: Rulings,
+  earlier: Standings,
+  later: Standings,
+) {
+  require @is_raised_from(was)
+  require was.has_standings(verdicts, rulings, earlier), @has_standings(verdicts, rulings, later)
+  claim later.extends(earlier)
+
+  if @sealed_winners is none {
+    ranking.fewer_prizes_cut_the_ranking(
+      earlier.entries(),
+      was.prizes,
+      later.entries(),
+      @prizes,
+      @eligible(rulings),
+      verdicts.refuted,
+    )
+  }
+}
+
+pub proof fn Board.raise_keeps_final_standings(
+  self,
+  was: Board,
+  verdicts: Verdicts,
+  rulings: Rulings,
+  shown: Standings,
+) {
+  require @is_raised_from(was), was.is_raisable(verdicts, rulings)
+  require was.has_standings(verdicts, rulings, shown), shown.stage == :final
+  claim @has_standings(verdicts, rulings, shown)
 }
 
 // This is the board that `was`, with its winners sealed if it was final, and otherwise unchanged.
 pub spec fn Board.is_sealed_from(self, was: Board, verdicts: Verdicts, rulings: Rulings) -> Bool {
-  @prizes == was.prizes
+  @has_totals_of(was)
     and @is_closed == was.is_closed
     and identical(@by_player, was.by_player)
     and if @sealed_winners is some(winners) {

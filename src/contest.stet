@@ -113,8 +113,7 @@ pub spec fn Contest.is_ready_for(self, change: Change) -> Bool {
     :lift(id) => @rulings.is_in_force(id)
     :raise(name, prizes) => @boards.get(name) is some(named)
       and prizes > named.prizes
-      and not (named.winners(@verdicts, @rulings) is some(winners)
-        and named.has_runner_up(winners, @verdicts))
+      and named.is_raisable(@verdicts, @rulings)
   }
 }
 
@@ -156,6 +155,29 @@ pub fn Contest.apply(edit self, change: Change) -> Effect {
   claim every name, now in @boards {
     ((old @boards).has(name) or change == :open(name, now.prizes))
       and if now.is_closed { (old self).reflects(:close(name)) or change == :close(name) }
+  }
+
+  // A board's only totals are the one that it opened with, and those that it was raised to.
+  claim every name, now in @boards {
+    if (old @boards).get(name) is some(was) {
+      if is_new and change is :raise(raised, total) and raised == name {
+        now.prizes == total and now.is_raised_from(was)
+      } else {
+        now.has_totals_of(was)
+      }
+    } else {
+      now.has_one_total()
+    }
+  }
+
+  // Adding prizes never costs anyone their place, or changes the order of those who have one.
+  claim every had: Standings, shown: Standings {
+    if is_new
+        and change is :raise(name, _)
+        and (old self).has_standings(name, had)
+        and @has_standings(name, shown) {
+      shown.extends(had)
+    }
   }
 
   // A new run counts on each open board that it names, and comes after all the runs there.
@@ -248,9 +270,9 @@ pub spec fn Contest.follows_from(self, start: Contest, changes: [Change]) -> Boo
   start.after_all(changes) is some(rebuilt) and identical(rebuilt, self)
 }
 
-// A board keeps its prizes and its runs, and once it's closed it stays so, and gains no run.
+// A board loses no prize and no run, and once it's closed it stays so, and gains no run.
 pub spec fn keeps(was: Board, now: Board) -> Bool {
-  now.prizes == was.prizes
+  now.prizes >= was.prizes
     and (every entry in was.entries() { now.entries().has(entry) })
     and if was.is_closed { now.is_closed and now.entries() == was.entries() }
 }
@@ -258,6 +280,7 @@ pub spec fn keeps(was: Board, now: Board) -> Bool {
 // The board has this entry as well as the ones that it had, and is otherwise the same.
 spec fn gains(was: Board, now: Board, entry: Entry) -> Bool {
   keeps(was, now)
+    and now.has_totals_of(was)
     and not now.is_closed
     and now.entries().has(entry)
     and every other in now.entries() { other == entry or was.entries().has(other) }
@@ -274,18 +297,70 @@ fn Contest.open(edit self, name: Text, prizes: Prizes) -> Effect {
 }
 
 fn Contest.raise(edit self, name: Text, prizes: Prizes) -> Effect {
+  spec is_new = (old self).is_ready_for(:raise(name, prizes))
+  claim succeeds == (old self).accepts(:raise(name, prizes))
+  claim if succeeds { (result == :changed) == is_new }
+  claim if not is_new { identical(self, old self) }
+  claim identical(self, Contest { ..old self, boards: @boards })
+  claim every key, _ in @boards { (old @boards).has(key) }
+  claim every key, was in old @boards {
+    @boards.get(key) is some(now)
+      and if is_new and key == name {
+        now.prizes == prizes and now.is_raised_from(was)
+      } else {
+        identical(now, was)
+      }
+  }
+
+  claim every key: Text, shown: Standings {
+    if (old self).has_standings(key, shown) and (shown.stage == :final or key != name) {
+      @has_standings(key, shown)
+    }
+  }
+
+  // Adding prizes never costs anyone their place, or changes the order of those who have one.
+  claim every had: Standings, shown: Standings {
+    if is_new and (old self).has_standings(name, had) and @has_standings(name, shown) {
+      shown.extends(had)
+    }
+  }
+
   edit named = @boards.get(name) else fail Refusal.unknown_board(name)
   if named.has_had(prizes) { return :repeat }
   if prizes < named.prizes { fail Refusal.has_more_prizes(named.prizes) }
+  if not named.can_raise(@verdicts, @rulings) { fail Refusal.final_board }
+  named.raise(prizes)
+  proof @standings_survive_raise(old self, name)
+  :changed
+}
 
-  // A final board never changes, so it only takes places that will stay empty.
-  if named.winners(@verdicts, @rulings) is some(winners)
-      and named.has_runner_up(winners, @verdicts) {
-    fail Refusal.final_board
+// A raise leaves final boards and all other boards alone, and only adds places to its own.
+proof fn Contest.standings_survive_raise(self, earlier: Contest, raised: Text) {
+  require identical(@verdicts, earlier.verdicts), identical(@rulings, earlier.rulings)
+  require every name, was in earlier.boards {
+    @boards.get(name) is some(now)
+      and if name == raised {
+        now.is_raised_from(was) and was.is_raisable(@verdicts, @rulings)
+      } else {
+        identical(now, was)
+      }
   }
 
-  named.raise(prizes)
-  :changed
+  claim every name: Text, shown: Standings {
+    if earlier.has_standings(name, shown) and (shown.stage == :final or name != raised) {
+      @has_standings(name, shown)
+    }
+  } by {
+    if name == raised {
+      @boards[name].raise_keeps_final_standings(earlier.boards[name], @verdicts, @rulings, shown)
+    }
+  }
+
+  claim every had: Standings, shown: Standings {
+    if earlier.has_standings(raised, had) and @has_standings(raised, shown) { shown.extends(had) }
+  } by {
+    @boards[raised].raise_keeps_places(earlier.boards[raised], @verdicts, @rulings, had, shown)
+  }
 }
 
 fn Contest.submit(edit self, submission: Submission) -> Effect {
@@ -298,6 +373,13 @@ fn Contest.submit(edit self, submission: Submission) -> Effect {
         } else {
           identical(now, was)
         }
+    }
+  }
+
+  claim every name, now in @boards {
+    (old @boards).get(name) is some(was) and every entry in now.entries() {
+      was.entries().has(entry)
+        or (submission.run == entry.run.value and submission.boards.has(name))
     }
   }
 

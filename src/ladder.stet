@@ -27,6 +27,21 @@ pub spec fn Ladder.is_led_by(self, top: Entry) -> Bool {
 
 pub fn Ladder.has(self, entry: Entry) -> Bool { @by_rank.has(sort_key(entry)) }
 
+pub fn Ladder.has_only(self, runs: Set<Text>) -> Bool {
+  claim result == every entry in @entries() { runs.has(entry.run.id) }
+
+  spec entries = @entries()
+  for at, row in @rows() {
+    invariant at <= entries.size and _rest.entries().map(rest => rest.value) == entries[at..]
+    invariant every earlier in 0..at { runs.has(entries[earlier].run.id) }
+
+    prove row.value == entries[at]
+    if not runs.has(row.value.run.id) { return false }
+  }
+
+  true
+}
+
 pub fn Ladder.rows(self) -> sorted.Iter<SortKey, Entry> {
   claim result.entries().map(row => row.value) == @entries()
 

@@ -510,7 +510,6 @@ fn Board.contender(self, top: Entry, refuted: Set<Text>, rulings: Rulings) -> En
     invariant at <= entries.size and _rest.entries().map(rest => rest.value) == entries[at..]
     invariant every earlier in 0..at { not @contends(entries[earlier], refuted, rulings) }
 
-    prove row.value == entries[at]
     if stands(row.value, refuted, rulings) { return row.value }
   }
 

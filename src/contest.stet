@@ -459,7 +459,6 @@ proof fn Contest.standings_survive_verdict(self, earlier: Contest, run: Text, ve
       @has_standings(name, shown)
     }
   } by {
-    unfold @has_standings(name, shown)
     prove every place in shown.places { @boards[name].entries().has(place.entry) }
   }
 }

@@ -5,8 +5,8 @@ A worker that spends scarce replay checks only on the scores that could win a pr
 On each board it finds the runs that would win if every unchecked claim were true, and sends just
 those to replay helpers, several at once. When one proves false, the player's next run or another
 player's moves up and is checked in turn. It publishes standings all the while, and a closed board
-is final as soon as everyone in a prize position is verified. Until then, you can ban a player or
-strike a run, and undo that on appeal.
+is final as soon as everyone in a prize position is verified. Until then, you can add prizes, ban a
+player or strike a run, and undo a ban or strike on appeal.
 
 ## Running it
 
@@ -21,9 +21,9 @@ again it prints every board, final ones included, so pay a board's prizes once, 
 for as long as its input is open, and then until the prize positions are checked.
 
 **Take care when you copy or restore the folder.** A journal that a bad copy has cut short looks like
-one that a crash interrupted, so the worker starts without the missing runs, verdicts and rulings.
-That can reopen a final board, and give it other winners. Stop the worker first, and compare the copy
-with the original.
+one that a crash interrupted, so the worker starts without the missing runs, verdicts, rulings and
+raises. That can reopen a final board, and give it other winners. Stop the worker first, and compare
+the copy with the original.
 
 | Exit code | Meaning |
 |-|-|
@@ -51,6 +51,19 @@ twice. A board's standings are printed when they change, and its `stage` is `ope
     {"type":"accepted","line":7,"late_for":["daily"]}
     {"type":"refused","line":8,"reason":"there's no board named dialy"}
     {"type":"standings","board":"daily","stage":"final","places":[{"player":"Lan","score":24,"run":"r1","verified":true}]}
+
+### Adding prizes
+
+    {"type":"raise","board":"weekly","prizes":5}
+
+`prizes` is the board's new total. The next players move into the new places, and are checked like
+any others. If there are too few, the places stay empty. A closed board can be raised too, and still
+takes no new runs. A `raise` or an `open` with a total that the board has, or once had, is accepted
+and changes nothing. Any other lower total is refused.
+
+**A final board can't gain winners,** since its prizes may have been paid. A new total is refused
+there, unless each of its players has a prize already or only false runs. A board whose leaders are
+verified is final the moment it closes, so if a sponsor may still add prizes, send `raise` first.
 
 ### Bans and strikes
 
@@ -91,6 +104,9 @@ between seasons.
 At that size, a thousand bans, strikes, lifts and asks took about 0.1 s, even with a bot's 900,000
 runs at the top of the boards. Asking about that bot took 0.5 s, since the reply lists every run.
 
+A thousand raises took under 0.1 s. But each verdict on a place prints the whole board again, so
+checking 2,000 added places printed 265 MB, and with 100,000 places each update took 0.2 s.
+
 An update of a board looks at each player whose best run ranks above its last prize, and passes over
 their false and struck runs. Send lines without waiting for each reply, and they'll share an update.
 
@@ -104,10 +120,15 @@ Each proof is about the calls that return, so none rules out a panic or running 
 - A board is final exactly when it's closed and all its places are verified. Its winners are then
   the only ones possible among the runs that aren't excluded at that moment, whatever checking the
   other runs would find.
-- No later line or verdict changes a final board's standings, even a ban, a strike or a lift.
+- No later line or verdict changes a final board's standings, even a ban, strike, lift or raise.
 - While the rulings stay the same, a run in a closed board's prize position wins if it's genuine, so
   its check can't be skipped.
 - No run that was entered on a board is forgotten, and no verdict is replaced.
+
+**Prizes**
+- A raise leaves everyone who has a place in that place, and the other boards' standings as they were.
+  The rules above cover added places too, so a final board's winners are all verified.
+- A board's total never falls, and only changes by a raise of that board, to the total that it gives.
 
 **Rulings**
 - A run is excluded exactly while a ban on its player or a strike on it is in force.
@@ -117,8 +138,10 @@ Each proof is about the calls that return, so none rules out a panic or running 
 - Each line that isn't blank gets one reply. A well-formed `ask` gets its answer, and changes nothing.
   Any other line is accepted exactly when it's a well-formed request that opens a new board, closes a
   known one, submits a new run to known boards of which one is open, bans a player or strikes a known
-  run under a new id, lifts a known ruling, or repeats a request that was accepted. A refusal or a
-  repeat changes no board and no ruling.
+  run under a new id, lifts a known ruling, raises a known board to a higher total, or repeats a
+  request that was accepted. An `open` or `raise` is a repeat if the board has had that total. A final
+  board is only raised if each of its players has a prize or only false runs. A refusal or a repeat
+  changes no board and no ruling.
 - An accepted line does what it says. A new run is entered on each open board that it names, and on
   no other, and a board closes when it's told to, and not otherwise.
 - Lines that arrive together are taken in order. Once the worker hears of a failed read, it stops
@@ -162,11 +185,12 @@ That opening it replays every record, in order, is only tested.
 
 ## What's only tested
 - The whole program, against a plain model that checks every run. Generated stories have three
-  boards, crashing checkers, lines that are sent again, and kills and power cuts in the middle of a
-  save. They compare each reply and the winners, and see that each check was needed within 100 ms of
-  when it began. A script compares the winners of a million runs through the built program.
-- Rulings, against a second plain model, in any order with submissions, verdicts, asks and restarts.
-  A script times a thousand of those lines among a million runs, and compares the winners.
+  boards, raises while they're open, crashing checkers, lines that are sent again, and kills and power
+  cuts in the middle of a save. They compare each reply and the winners, and see that each check was
+  needed within 100 ms of when it began. A script compares the winners of a million runs through the
+  built program.
+- Rulings and raises, against a second plain model, in any order with submissions, closes, verdicts,
+  asks and restarts. A script times a thousand of each among a million runs, and compares the winners.
 - The order of checks, retries, time limits, and that the worker ever finishes or gives up.
 - That nothing accepted or final is lost, under simulated kills, power cuts and failing or full disks.
   A script kills the built worker 300 times as it starts its checkers, and restarts it at once.

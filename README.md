@@ -111,19 +111,22 @@ An update of a board looks at each player whose best run ranks above its last pr
 their false and struck runs. Send lines without waiting for each reply, and they'll share an update.
 
 ## What's proved
-Each proof is about the calls that return, so none rules out a panic or running out of memory.
+No proof rules out a panic, or running out of memory.
+
+The worker has three parts: one reads the input, the helpers run the checker, and one keeps the boards
+and prints. **Passing lines, runs and verdicts between them, in order and with none lost, is only
+tested.** So the rules below begin once a line or a verdict has reached the boards.
 
 **Ranking**
 - Until a board is final, its standings have each player at most once, with their best run that
   hasn't proved false and isn't excluded, in order of score and then of submission. Nobody who should
   have a place is left out.
-- A board is final exactly when it's closed and all its places are verified. Its winners are then
-  the only ones possible among the runs that aren't excluded at that moment, whatever checking the
-  other runs would find.
+- A board is final exactly when it's closed and all its places are verified. Its winners are the same
+  as if every run had been checked, leaving out those that are excluded at that moment.
 - No later line or verdict changes a final board's standings, even a ban, strike, lift or raise.
-- While the rulings stay the same, a run in a closed board's prize position wins if it's genuine, so
-  its check can't be skipped.
-- No run that was entered on a board is forgotten, and no verdict is replaced.
+- A genuine run in a closed board's prize position wins, unless the rulings change. So its check is
+  needed.
+- A board never drops a run, and no verdict is replaced.
 
 **Prizes**
 - A raise leaves everyone who has a place in that place, and the other boards' standings as they were.
@@ -135,53 +138,53 @@ Each proof is about the calls that return, so none rules out a panic or running 
 - A ruling comes into force only by its own line, and ends only by its own lift, which is for good.
 
 **Input**
-- Each line that isn't blank gets one reply. A well-formed `ask` gets its answer, and changes nothing.
-  Any other line is accepted exactly when it's a well-formed request that opens a new board, closes a
-  known one, submits a new run to known boards of which one is open, bans a player or strikes a known
-  run under a new id, lifts a known ruling, raises a known board to a higher total, or repeats a
-  request that was accepted. An `open` or `raise` is a repeat if the board has had that total. A final
-  board is only raised if each of its players has a prize or only false runs. A refusal or a repeat
-  changes no board and no ruling.
+- Lines are taken in order, and each one that isn't blank gets one reply.
+- A well-formed `ask` gets a reply, and changes nothing. That the reply has the right runs and rulings
+  is only tested.
+- Any other line is accepted exactly when it's well-formed, and does one of these:
+  - opens a new board, or closes a known one
+  - submits a new run to known boards, of which at least one is open
+  - bans a player or strikes a known run under a new id, or lifts a known ruling
+  - raises a known board to a higher total. If the board is final, each of its players has to have a
+    prize already, or only false runs
+  - repeats an accepted line, or is an `open` or a `raise` with a total that the board has had
+- A refusal or a repeat changes no board and no ruling.
 - An accepted line does what it says. A new run is entered on each open board that it names, and on
   no other, and a board closes when it's told to, and not otherwise.
-- Lines that arrive together are taken in order. Once the worker hears of a failed read, it stops
-  with an error.
 
-The proofs also let a line with half a surrogate pair be refused. That it's refused just when an id or
-a replay has one is only tested. So are splitting the input into lines and passing those through the
-queue, a refusal's reason, the `late_for` list, and gathering the runs and rulings for an `ask`.
+These are only tested: splitting the input into lines, that a failed read isn't taken for the end of
+the input, a refusal's reason, and the `late_for` list. So is which lines are refused for having half a
+surrogate pair (a broken `\u` escape).
 
 **Output**
-- Whenever the worker waits for news or finishes, it has printed every board's present standings.
-  Each such line is JSON for the board's name, stage and places.
+- Before the worker waits or exits with 0 or 3, it prints each board whose standings have changed, as
+  JSON with the board's name, stage and places.
 - Nothing is printed until the changes behind it have been appended to the journal. If a save or a
   print fails, the worker stops with an error.
 
 The JSON's field names and line endings are only tested.
 
 **Checks**
-- The runs offered for a check are exactly those that are in a prize position and have no verdict.
-  A run is one of those at the moment that it's handed out.
+- The runs waiting for a check are exactly those that are in a prize position and have no verdict.
+  Only such a run is handed to a helper.
 - Before it waits, the worker hands out runs until no helper is free, or each run left is being
-  checked or held back after a crash. It never has more runs out than there are helpers, or one run
-  out twice.
-- Once the worker has started, exit code 0 means that every run in a prize position is verified.
-- The checker is sent the run that its helper took from the queue, and its verdict is recorded under
-  that run's id, unless that has one already. An id means the same run on every board.
+  checked or held back. It never has more runs out than there are helpers, or one run out twice.
+- Exit code 0 means that every run in a prize position is verified, unless you only asked for `--help`.
+- The checker is sent the run that its helper was given, and the verdict is recorded for that run. It
+  counts on all of the run's boards.
 - A check only yields a verdict if the checker exited with 0 and printed that word. A crashed check
   records none, and no line of input can give one.
-- A `stuck` line is added to the output when a crash brings its run's count to five, and on no other
-  news.
+- A run is announced as `stuck` when its count of crashes reaches five, and at no other time.
 
-Passing runs and verdicts through the queues is only tested, as is that a check begins at once, and
-that a run's count of crashes lasts from one check to the next.
+These are only tested: that a run is only held back after a crash, and for how long, that a check
+begins at once, and that a run's count of crashes lasts from one check to the next.
 
 **Restarts**
-- Each record in the journal has all the changes since the one before. Replaying it on the contest as
-  it then was gives exactly the contest that was saved, with the same order in a tie.
-- The worker starts from the contest that opening the journal gave it.
+- Each record in the journal has all the changes since the one before. Replaying it restores exactly
+  the boards, runs, verdicts and rulings that were saved, with the same order in a tie.
 
-That opening it replays every record, in order, is only tested.
+That a restart replays every record, in order, is only tested. So is that it prints every board again,
+which is how you hear of one that became final just before a crash.
 
 ## What's only tested
 - The whole program, against a plain model that checks every run. Generated stories have three

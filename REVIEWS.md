@@ -71,3 +71,70 @@ README.md or NOTES.md names each of these. I tried them, and they could hurt a u
   build before `raise` wrote. Closed standard streams, a full output, and SIGTERM.
 - Checkers that crash, hang or are slow among good ones, and a leader displaced during its check.
 - 3,000 boards with 200,000 runs, which took about 5 ms for each check.
+
+## 2027-01-09, second review, at 230b47a
+The code is the same as above, so that bug and those gaps still stand. I found one more slow case,
+and no wrong winner, panic or lost data.
+
+### Bug: sending a wave of strikes again takes minutes, though it changes nothing
+This uses wave.py from above with `before`, which is the order that's fast the first time.
+
+    python3 wave.py before > tmp/wave.jsonl
+    time tmp/main --state tmp/twice --checker example/replay.py < tmp/wave.jsonl > /dev/null
+    time tmp/main --state tmp/twice --checker example/replay.py < tmp/wave.jsonl > /dev/null
+
+**Right answer:** the second run is no slower than the first. Every line is a repeat, and all three
+boards are final. The game's server sends lines again after a crash, as README.md tells it to.
+
+**What it did:** the first run took 1.2 s, and the second took **1 min 38 s**. It accepted every line,
+and the winners were right. A restart with no input took under 0.1 s. So did sending the whole file
+again after one new `ban` of the bot.
+
+Lifts can be slow too. Following that file with a lift of each strike, newest first, while Lan's run
+had no verdict, took 1 min 3 s. A cure for the first review's bug should be tried on both inputs.
+
+### For the owner to decide
+README.md or NOTES.md names each of these too, and the first review didn't list them.
+1. **An ordinary, working checker can have all its verdicts thrown away.** This one prints its verdict
+   and exits with 0, which is all that README.md asks:
+
+       #!/usr/bin/env python3
+       import json, multiprocessing, sys
+       if __name__ == "__main__":
+           run = json.load(sys.stdin)
+           with multiprocessing.get_context("spawn").Pool(2) as pool:
+               total = sum(pool.map(int, run["replay"]))
+           print("valid" if total == run["score"] else "invalid")
+
+   On example/feed.jsonl, no board became final, Đức's genuine run was announced as `stuck`, and the
+   worker exited with 3. The log only says "its output may be truncated". With "fork" it works.
+   A bash checker that keeps a log by `exec > >(tee -a log)` fails at random: of 200 genuine runs, 147
+   got stuck. With only its errors logged, by `exec 2> >(cat >> log)`, 80 did. NOTES.md says that a
+   checker that "leaves a process running" has crashed, but these processes end by themselves along
+   with the checker. And README.md suggests striking a stuck run, which here would be an honest one.
+2. **Two bans in one write can give the prize to one of the banned players.** On a board with one
+   prize, Lan has 10, and Bot1's 50 is verified. Bot2 submits 60, and the board closes. While that's
+   being checked, ban Bot2 and then Bot1, in one write. The board is final with Bot1, and the second
+   reply has `late_for`. With the bans the other way round, Lan wins. Going down from the top is the
+   natural order, and nothing warns against it.
+3. **One player can hold every helper, and a ban doesn't free them.** A bot submits a run that hangs the
+   checker, and a moment later a higher one. Both helpers are now taken. Ban the bot, and close another
+   board that has only Lan's run. With `--timeout 1m`, her check, that board's `final` and the worker's
+   exit all waited the whole minute. The default is ten, and a bot that isn't banned can do it again.
+4. **Too many helpers make genuine runs look stuck.** With a limit of 1,024 open files, `--helpers 2000`
+   and a checker that takes 3 s, 960 of 2,000 genuine runs were announced as `stuck`, and the worker
+   exited with 3. `--helpers 500` logged 639 crashes, but finished.
+
+### What else I tried
+- Checkers that ignore SIGTERM, don't read their input, or have odd names. The worker started with
+  SIGCHLD ignored or all signals blocked, sent SIGINT or SIGHUP, and paused for longer than `--timeout`.
+  Its own file replaced, and its child killed, during a run. Huge and tiny time limits.
+- Input and output on non-blocking pipes and on a socket, with a slow reader. Odd content in unknown
+  fields, escaped keys, and carriage returns. A board that's named twice is in `late_for` twice.
+- A journal of 4.5 GB, which restarted in 3 s. One that reached the limit on a file's size, after which
+  the lines were sent again. Blocks of up to 5 MB zeroed or dropped in the middle, which were refused.
+  Each of its two files damaged or removed, after restarts and kills. Zeros over its end act like a cut.
+- Other files named like the journal's, one state folder inside another, and folders written by three
+  older builds, two of them from before rulings.
+- 100,000 bans with 5,670 open boards (14 s), and 50,000 bans and lifts of one player (4 s). With 100,000
+  banned or struck runs at the top, a line that waits for its reply takes 10 ms instead of 0.1 ms.

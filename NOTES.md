@@ -1,12 +1,6 @@
 # Notes
 
 ## Open questions
-- **Should a `raise` reopen a final board?** It doesn't. The ticket wants a raise to work after a board
-  has closed, but rule 7 says that a final board never changes, and its prizes are paid once. So a
-  raise works on a closed board until it's final, and is then refused if anyone is left who could take
-  a new place. A board whose leaders are verified is final the moment it closes, so a late sponsor
-  will often be refused. Allowing it would need a second `final` line that the payer can tell from the
-  first, and a decision on whether rulings made since the first one count.
 - **Which submission is the earlier one?** The one that the worker accepted first. A time from a
   player's device could be forged, so the worker reads none.
 - **When does a board close?** When the game's server says so, in order with the submissions. The

@@ -81,6 +81,11 @@ A board is final from the line or verdict that makes it so, even before that's p
 ruling or lift changes it. The reply to a ban or strike lists in `late_for` the final boards where
 that player or run holds a prize.
 
+**Send your rulings before you close a board.** After the close, the order of two bans can pick the
+winner, even if they're sent together. Say that a closed board has one prize, Lan has 10, Bot1's 50 is
+verified and Bot2's 60 is unchecked. Banning Bot2 makes the board final with Bot1 as its winner, so a
+ban of Bot1 on the next line is too late. In the other order, Lan wins. The same goes for strikes.
+
 `ask` changes nothing. Its reply has the player's runs in order of submission, and the rulings in
 force, oldest first. `verdict` is `valid`, `invalid` or `unchecked`.
 

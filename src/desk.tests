@@ -33,6 +33,13 @@ test "a reply says why a line was refused, or which boards a run was late for" {
   ]
 }
 
+test "a run that names a closed board twice is late for it once" {
+  var desk = Desk.new(Contest.new())
+  _ = desk.report_after(open("daily", 1) + open("x", 1) + open("y", 1) + close("x") + close("y"))
+  expect desk.report_after(submit("r1", "Lan", 30, "y x daily x y").repeat(2))
+    == ["accepted 6 late for y late for x", "accepted 7 late for y late for x", "daily open: r1?"]
+}
+
 test "a damaged line gets exactly one reply" (position: u8, new_byte: u8) {
   var desk = Desk.new(Contest.new()), line = submit("a", "Lan", 5, "daily").into_bytes()
   _ = desk.report_after(open("daily", 1))

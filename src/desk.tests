@@ -40,6 +40,23 @@ test "a run that names a closed board twice is late for it once" {
     == ["accepted 6 late for y late for x", "accepted 7 late for y late for x", "daily open: r1?"]
 }
 
+test "late_for has each board that a run missed once, where it's first named" (
+  named: List<BoardName>,
+  closed: Set<BoardName>,
+) {
+  var desk = Desk.new(Contest.new())
+  _ = desk.report_after(open("season", 1))
+  for name in BoardName.all {
+    _ = desk.report_after(open(name.name, 1) + if closed.has(name) { close(name.name) } else { "" })
+  }
+
+  missed = BoardName.all.filter(name => closed.has(name) and named.has(name))
+  late = missed.sorted_by(name => named.find(name) else panic("it's named"))
+  boards = named.map(name => name.name).join(" ") + " season"
+  expect desk.report_after(submit("a", "Lan", 5, boards))[0]
+    == "accepted {desk.lines_read}" + late.map(name => " late for {name.name}").join("")
+}
+
 test "a damaged line gets exactly one reply" (position: u8, new_byte: u8) {
   var desk = Desk.new(Contest.new()), line = submit("a", "Lan", 5, "daily").into_bytes()
   _ = desk.report_after(open("daily", 1))

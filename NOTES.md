@@ -38,7 +38,8 @@
 - Ids and replays are never altered, so one that has half a surrogate pair is refused. Send binary
   moves in an encoding such as Base64.
 - A run that names an unknown board is refused whole. One that's late for some of its boards counts
-  on the rest, and one that's late for all of them is refused.
+  on the rest, and one that's late for all of them is refused. `late_for` has each board once, where
+  it's first named.
 - A run's id can't be used for a different submission, and a board can't be reopened.
 - An `open` or a `raise` with a total that the board has, or once had, is a repeat, even once the board
   is final. A total that a raise skipped over isn't one that it had.

@@ -596,10 +596,11 @@ pub fn Contest.standings(self, name: Str) -> Standings {
   @boards[name].standings(@verdicts, @rulings)
 }
 
-// Returns the boards that an accepted run named and doesn't count on, since they had closed.
+// Returns the boards that an accepted run named and doesn't count on, since they had closed. Each
+// is listed once, where it was first named.
 pub fn Contest.boards_missed_by(self, run: Str) -> List<Text> {
   accepted = @runs[run]
-  accepted.boards.filter(name => not @boards[name].has(accepted.entry))
+  Set.of(accepted.boards.filter(name => not @boards[name].has(accepted.entry))).keys()
 }
 
 // Returns the final boards where the player or run holds a prize, in order of opening.

@@ -129,7 +129,21 @@ test "a run that always crashes the checker holds up only its own board" with sc
     expect standings_in(result.stdout) == ["daily closed: a?", "Huế closed: b?", "Huế final: b"]
     expect result.exit_code == 3 and Replays.runs() == "a b a a a a"
     expect summarize(result.stdout).last() == "stuck a by Lan"
-    expect result.stderr.ends_with("scores: the checker keeps crashing on these runs: a\n")
+    expect result.stderr.ends_with("scores: the checker keeps crashing on run a\n")
+  })
+}
+
+fn crash_reports_in(log: Str) -> List<Text> {
+  log.lines().filter_map(line => copy line.strip_prefix("scores: the checker keeps crashing on "))
+}
+
+test "at exit 3, each stuck run is logged on its own line" with scenarios {
+  with_tool(() => {
+    input = open("daily", 2)
+      + submit("r2", "Lan", 5, "daily", "crash")
+      + submit("r3", "An", 9, "daily", "crash")
+    result = run_command(arguments, input: input)
+    expect result.exit_code == 3 and crash_reports_in(result.stderr) == ["run r3", "run r2"]
   })
 }
 

@@ -147,6 +147,23 @@ test "at exit 3, each stuck run is logged on its own line" with scenarios {
   })
 }
 
+table OddId | id: Str  | logged: Str {
+  plain     | "r2"     | "r2"
+  other     | "r3"     | "r3"
+  like_two  | "r3, r2" | `"r3, r2"`
+  two_lines | `r3\nr2` | `"r3\nr2"`
+}
+
+test "the log names exactly the stuck runs, whatever their ids" (stuck: Set<OddId>) with scenarios {
+  with_tool(() => {
+    var input = open("daily", 5) + submit("sound", "Lan", 1, "daily")
+    for run in stuck { input += submit(run.id, run.name, 5, "daily", "crash") }
+    result = run_command(arguments, input: input)
+    expect result.exit_code == if stuck.is_empty() { 0 } else { 3 }
+    expect crash_reports_in(result.stderr) == stuck.map(run => "run {run.logged}")
+  })
+}
+
 test "while the input is open, a stuck run is tried until the checker works" with scenarios {
   with_tool(() => {
     process = start_command(arguments)

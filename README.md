@@ -30,7 +30,7 @@ the copy with the original.
 | 0 | Every run in a prize position is verified |
 | 1 | The input, the output or the state folder failed, or another worker has the folder |
 | 2 | The command line is wrong |
-| 3 | The input has ended, and each run left to check has crashed the checker five times |
+| 3 | The input has ended, and each run left to check has crashed the checker five times. The log has a line for each |
 
 ### Input
 Standard input has one JSON object on each line.

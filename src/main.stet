@@ -38,7 +38,6 @@ fn main() -> u8 {
     return io.report(1, "scores: {e}")
   }
 
-  if stuck.is_empty() { return 0 }
-
-  io.report(3, "scores: the checker keeps crashing on these runs: {stuck.keys().join(", ")}")
+  for run in stuck { Log.line("scores: the checker keeps crashing on run {run}") }
+  if stuck.is_empty() { 0 } else { 3 }
 }

@@ -151,7 +151,7 @@ table OddId | id: Str  | logged: Str {
   plain     | "r2"     | "r2"
   other     | "r3"     | "r3"
   like_two  | "r3, r2" | `"r3, r2"`
-  two_lines | `r3\nr2` | `"r3\nr2"`
+  two_lines | `r3\nr2` | `"r3\x0ar2"`
 }
 
 test "the log names exactly the stuck runs, whatever their ids" (stuck: Set<OddId>) with scenarios {

@@ -57,6 +57,13 @@ test "late_for has each board that a run missed once, where it's first named" (
     == "accepted {desk.lines_read}" + late.map(name => " late for {name.name}").join("")
 }
 
+test "a reply says that a line has half of a surrogate pair" {
+  var desk = Desk.new(Contest.new())
+  desk.receive_line(each(submit("r2", "Hoa", 40, "daily", `genuine\ud83d`), ban(`\udc00`, "Lan")))
+  expect desk.take_report().text().lines()
+    == [`{"type":"refused","line":1,"reason":"the line has half of a surrogate pair"}`]
+}
+
 test "a damaged line gets exactly one reply" (position: u8, new_byte: u8) {
   var desk = Desk.new(Contest.new()), line = submit("a", "Lan", 5, "daily").into_bytes()
   _ = desk.report_after(open("daily", 1))

@@ -125,9 +125,20 @@ test "each string that's used is read exactly as it was sent, or else the line i
   for (template, change) in samples(name => if name == field { sent else "" } else { name }) {
     line = template.replace(field, escaped)
     if sent is none and template.contains(field) and field != "$ignored" {
-      expect read_command(line) fails json.Error { .. }
+      expect refusal_of(line) == "the line has half of a surrogate pair"
     } else {
       expect read_command(line) == :change(change)
     }
   }
+}
+
+fn refusal_of(line: [u8]) -> Text? {
+  _ = read_command(line) catch e { return "{e}" }
+  none
+}
+
+test "half a surrogate pair in an unknown field isn't blamed for another fault" {
+  fields = each(`"ruling":"c1"`, `"ruling":"","player":"Lan"`, `"ruling":"c1","player":7`)
+  reason = refusal_of(`{"type":"ban","note":"\ud800",` + fields + "}")
+  expect reason is not none and reason == refusal_of(`{"type":"ban",` + fields + "}")
 }

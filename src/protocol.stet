@@ -76,7 +76,12 @@ pub fn read_command(line: [u8]) -> Command {
   // `decode` reads half a surrogate pair as U+FFFD, which would make two ids alike, or alter a
   // replay. The strict reader refuses that, but has no claims when it skips unknown fields.
   if json.has_lone_surrogate(line) {
-    _ = json.decode_strict<Request>(line, ignores_unknown_names: true)
+    _ = json.decode_strict<Request>(line, ignores_unknown_names: true) catch e {
+      if "{e.reason}" != "has half of a surrogate pair" { fail e }
+
+      // The reader can't say which field it's in.
+      fail json.Error { path: "", reason: "the line has half of a surrogate pair" }
+    }
   }
 
   change: Change = match json.decode<Request>(line) {

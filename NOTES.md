@@ -1,6 +1,10 @@
 # Notes
 
 ## Open questions
+- **Should a checker's 2 seconds run past `--timeout`?** They don't. If a checker exits just before
+  its limit, and what it started is still running at the limit, the check has timed out. The worker
+  only hears of the exit once all those processes have ended, so allowing more would also let a slow
+  checker run over.
 - **Which submission is the earlier one?** The one that the worker accepted first. A time from a
   player's device could be forged, so the worker reads none.
 - **When does a board close?** When the game's server says so, in order with the submissions. The
@@ -64,9 +68,8 @@
 - After a crash, a run waits 1 s, and twice as long each time up to 5 minutes. After five crashes it
   no longer goes ahead of open boards. A restart forgets these counts, but a ruling or a lift doesn't.
 - A run's fifth crash prints `stuck` even if the run was displaced or excluded during that check.
-- A checker that can't be started, times out, prints over 1 MiB or leaves a process running has
-  crashed. It can't be started if it's inside the state folder, or if `--helpers` has used up the
-  worker's open files.
+- A checker that can't be started, times out or prints over 1 MiB has crashed. It can't be started if
+  it's inside the state folder, or if `--helpers` has used up the worker's open files.
 - While nobody reads the output, running checks finish, but no new ones start.
 - If the state folder is in use, the worker waits a few seconds for it before it exits with 1.
 - After a crash, the worker needs room on the disk for a copy of the journal, or it exits with 1.

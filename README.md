@@ -100,6 +100,10 @@ worker prints this once, so that you can look into the run and perhaps strike it
 
     {"type":"stuck","run":"r7","player":"Minh"}
 
+Once the checker exits, whatever it started has **2 seconds** to end, and anything that those processes
+print counts as the checker's output. If one is still running then, it's stopped. That's a crash, and
+the log says that the checker "left a process running". `--timeout` covers this wait too.
+
 ### Size
 Every run stays in memory and in the journal. On a four-core machine, a million runs by 100,000
 players, on three boards each, took about 10 s to take in, 7 s to restart, 630 MB of memory and 65 MB

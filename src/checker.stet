@@ -33,6 +33,9 @@ spec fn asks_about(input: [u8], run: Run) -> Bool {
 // A verdict is one word, so this only stops a checker that has gone wrong from filling memory.
 const max_output_bytes = 1 << 20
 
+// How long the processes that a checker has started may go on after it exits.
+const time_to_wind_down = 2s
+
 pub fn Checker.check(self, run: Run) -> Finding {
   // The checker is asked about this run and no other, and its answer is filed under this run's id.
   claim before exec.run(_, _, _, _, given, _) { given is some(asked) and asks_about(asked, run) }
@@ -49,16 +52,25 @@ pub fn Checker.check(self, run: Run) -> Finding {
   options = exec.Start {
     error: :inherit,
     input_permit: exec.any_input(),
-    group: :tree(0s),  // Stopping a checker also stops whatever it has started.
+    group: :tree(time_to_wind_down),  // Stopping a checker also stops whatever it has started.
   }
 
   program = @program.setting()
   input = json.encode(question) + "\n"
   ended = exec.run("{program}", options, @timeout, max_output_bytes, input.bytes) catch e {
-    return Finding { run: run.id, player: run.player, outcome: :crashed("{e}") }
+    return Finding { run: run.id, player: run.player, outcome: :crashed(reason_for(e)) }
   }
 
   Finding { run: run.id, player: run.player, outcome: outcome_of(ended) }
+}
+
+// If a run fails although the checker ended by itself, something that it started had to be stopped.
+fn reason_for(e: exec.RunError) -> Text {
+  match e.result.status {
+    :exited(0) => "it left a process running"
+    :exited(_) | :killed(_) => "{e}, and left a process running"
+    else => "{e}"
+  }
 }
 
 // No exit code can stand for "invalid", since a program that crashes may exit with any of them.

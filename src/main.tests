@@ -213,6 +213,21 @@ test "a running check outlasts a ban, and its verdict counts after the lift" wit
   })
 }
 
+test "a banned bot's hanging checks don't keep another run waiting" with scenarios {
+  with_tool(() => {
+    process = start_command(arguments)
+    process.type_text(open("daily", 1) + open("weekly", 1) + submit("a", "Bot", 8, "daily", "hang"))
+    wait(1s)
+    process.type_text(submit("b", "Bot", 9, "daily", "hang"))
+    wait(1s)
+    process.type_text(ban("c1", "Bot") + submit("c", "Lan", 5, "weekly") + close("weekly"))
+    process.close_input()
+    expect process.wait_for_exit(12s) == 0
+    expect standings_in(process.stdout()).last() == "weekly final: c"
+    expect Replays.runs() == "a b c" and not process.stderr().contains("no verdict")
+  })
+}
+
 test "striking a run that crashes the checker frees its board, and ends its retries"
     with scenarios {
   with_tool(() => {

@@ -228,6 +228,73 @@ test "a banned bot's hanging checks don't keep another run waiting" with scenari
   })
 }
 
+// What happens to a run while it's being checked.
+type Fate = leads | displaced | banned | struck | banned_and_lifted
+type Fates = List<Fate> where 1 <= it.size <= 4
+type Newcomers = Int where 0 <= it <= 3
+
+// Run number `n` is alone on its own board, and is its player's only one.
+fn lines_for(fate: Fate, n: Int) -> Text {
+  match fate {
+    :leads => ""
+    :displaced => submit("higher{n}", "rival", 9, "b{n}")
+    :banned => ban("c{n}", "p{n}")
+    :struck => strike("c{n}", "r{n}")
+    :banned_and_lifted => ban("c{n}", "p{n}") + lift("c{n}")
+  }
+}
+
+test "a check is stopped just if its run is excluded and its helper is needed" (
+  fates: Fates,
+  newcomers: Newcomers,
+  has_spare_helper: Bool,
+) with scenarios {
+  with_tool(() => {
+    spare = if has_spare_helper { 1 } else { 0 }
+    process = start_command("{arguments} --helpers {fates.size + spare}")
+    process.type_text(open("daily", 3) + open("weekly", 3))
+    for n, _ in fates {
+      process.type_text(open("b{n}", 1) + submit("r{n}", "p{n}", 5, "b{n}"))
+    }
+
+    wait(1s)
+
+    var lines = ""
+    for n, fate in fates { lines += lines_for(fate, n) }
+    for n in 0..newcomers { lines += submit("new{n}", "q{n}", 5, "daily weekly") }
+    process.type_text(lines)
+    wait(2s)
+
+    // No check has had time to finish, so each one that has begun since took a stopped one's
+    // helper, or the spare.
+    ready = newcomers + fates.count(fate => fate is :displaced)
+    stops = min(max(ready - spare, 0), fates.count(fate => fate is :banned | :struck))
+    expect Replays.runs().words().count() == fates.size + min(ready, spare) + stops
+
+    wait(5m)
+    for n, _ in fates { process.type_text(ask("p{n}")) }
+    wait(1s)
+    answers = summarize(process.stdout()).filter(line => line.starts_with("player"))
+    expect answers.count(answer => answer.contains("unchecked")) == stops
+    for n, fate in fates {
+      is_excluded = fate is :banned | :struck
+      expect answers[n].contains(" valid") or (is_excluded and answers[n].contains("unchecked"))
+      if is_excluded { process.type_text(lift("c{n}")) }
+    }
+
+    // Once the rulings are lifted, the stopped checks are made afresh, and no others.
+    process.close_input()
+    expect process.wait_for_exit(5m) == 0
+    expect Replays.runs().words().count() == fates.size + ready + stops
+    expect not process.stderr().contains("no verdict")
+    printed = standings_in(process.stdout())
+    for n, fate in fates {
+      leader = if fate is :displaced { "higher{n}" } else { "r{n}" }
+      expect printed.last_where(line => line.starts_with("b{n} ")) == "b{n} open: {leader}"
+    }
+  })
+}
+
 test "striking a run that crashes the checker frees its board, and ends its retries"
     with scenarios {
   with_tool(() => {

@@ -24,7 +24,7 @@
 2. A board's winners are the same as if every run had been checked, leaving out just those that were
    excluded when it became final.
 3. A player appears once on a board, with their best run, and a tie goes to the earlier submission.
-4. A checker that crashes never disqualifies anyone.
+4. A check that crashes or is stopped never disqualifies anyone.
 5. No check is spent on a run that isn't in a prize position, and a closed board is final as soon as
    the unchecked runs can't matter.
 6. An accepted run, ruling, lift or raise is never lost, even if the worker is killed.
@@ -64,7 +64,11 @@
   longest. A helper stays idle rather than check a fallback ahead of time.
 - A check goes ahead if its run is displaced or excluded after it's handed out, even by lines that
   were already waiting. The verdict is kept in case the run comes back. A check is only stopped by its
-  time limit, or by the worker's exit, which doesn't wait for a run that has no place.
+  time limit, by the worker's exit, which doesn't wait for a run that has no place, or because its run
+  is excluded and another needs the helper.
+- A stopped checker gets SIGTERM, and a second to end before it's killed. Its helper isn't free until
+  then, and a lift in that time doesn't save the check. A check that had already ended keeps its result.
+- A run that's held back after a crash isn't ready, so no check is stopped for it until its wait is over.
 - After a crash, a run waits 1 s, and twice as long each time up to 5 minutes. After five crashes it
   no longer goes ahead of open boards. A restart forgets these counts, but a ruling or a lift doesn't.
 - A run's fifth crash prints `stuck` even if the run was displaced or excluded during that check.

@@ -77,6 +77,10 @@ a strike excludes one accepted run. An excluded run has no place on a board that
 isn't handed out for a check. A lift ends one ruling for good, and the runs that no other ruling
 excludes come back, with their verdicts and their order in a tie.
 
+When a run is ready for a check and no helper is free, the worker stops the check of an excluded run,
+with all that it started, and uses that helper. It stops no more than it needs. A stopped check isn't a
+crash and gives no verdict, so after a lift the run is checked afresh when it has a place.
+
 A board is final from the line or verdict that makes it so, even before that's printed, and no later
 ruling or lift changes it. The reply to a ban or strike lists in `late_for` the final boards where
 that player or run holds a prize.

@@ -8,8 +8,9 @@ import ./verdicts { Verdict }
 
 pub data Checker { program: cli.Setting, timeout: Duration }
 
-// A crash says nothing about the run, so it isn't a kind of verdict.
-pub type Outcome = judged(Verdict) | crashed(reason: Text)
+// A crash says nothing about the run, so it isn't a kind of verdict. Nor is a check that the worker
+// has stopped, by canceling it.
+pub type Outcome = judged(Verdict) | crashed(reason: Text) | stopped
 
 data Question is Json { run: Text, player: Text, score: Int, replay: Text }
 
@@ -47,6 +48,9 @@ pub fn Checker.check(self, run: Run) -> Finding {
   // A verdict that the checker gave is never taken for a crash.
   claim every exec.run returned ended { result.outcome == outcome_of(ended) }
 
+  // A check that's stopped isn't a crash, and a crash isn't passed off as one that was stopped.
+  claim (result.outcome == :stopped) == any exec.run failed e { e.reason is :canceled }
+
   // What players send goes to the checker's input, and never to its command line.
   question = Question { run: run.id, player: run.player, score: run.score, replay: run.replay }
   options = exec.Start {
@@ -58,7 +62,8 @@ pub fn Checker.check(self, run: Run) -> Finding {
   program = @program.setting()
   input = json.encode(question) + "\n"
   ended = exec.run("{program}", options, @timeout, max_output_bytes, input.bytes) catch e {
-    return Finding { run: run.id, player: run.player, outcome: :crashed(reason_for(e)) }
+    outcome: Outcome = if e.reason is :canceled { :stopped } else { :crashed(reason_for(e)) }
+    return Finding { run: run.id, player: run.player, outcome }
   }
 
   Finding { run: run.id, player: run.player, outcome: outcome_of(ended) }

@@ -228,6 +228,28 @@ test "a banned bot's hanging checks don't keep another run waiting" with scenari
   })
 }
 
+test "a run whose checks are stopped again and again is never stuck, and can still win"
+    with scenarios {
+  with_tool(() => {
+    process = start_command("{arguments} --helpers 1")
+    script = "hang ".repeat(6) + "genuine"
+    process.type_text(open("daily", 1) + open("weekly", 1) + submit("a", "Lan", 9, "daily", script))
+    for n in 0..6 {
+      wait(15s)
+      process.type_text(strike("c{n}", "a") + submit("b{n}", "An", n, "weekly"))
+      wait(1s)
+      process.type_text(lift("c{n}"))
+    }
+
+    process.type_text(close("daily"))
+    process.close_input()
+    expect process.wait_for_exit(30s) == 0
+      and standings_in(process.stdout()).last() == "daily final: a"
+    expect Replays.runs() == "a b0 a b1 a b2 a b3 a b4 a b5 a"
+    expect stuck_in(process.stdout()) == [] and not process.stderr().contains("no verdict")
+  })
+}
+
 // What happens to a run while it's being checked.
 type Fate = leads | displaced | banned | struck | banned_and_lifted
 type Fates = List<Fate> where 1 <= it.size <= 4

@@ -75,6 +75,12 @@ pub fn Rulings.is_struck(self, run: Str) -> Bool {
   @strikes.get(run) is some(ids) and not ids.is_empty()
 }
 
+pub fn Rulings.is_excluded(self, run: Run) -> Bool {
+  claim result == @exclude(run)
+
+  @is_banned(run.player) or @is_struck(run.id)
+}
+
 pub fn Rulings.add(edit self, id: Text, target: Target) {
   proved require not @targets.has(id)
   claim every other: Text {

@@ -1,6 +1,8 @@
-// Decides which of the runs that need a check gets the next free helper.
+// Decides which of the runs that need a check gets the next free helper, and which checks have to
+// make way for them.
 import backoff
 import ./ranking { Run }
+import ./rulings { Rulings }
 
 // Each helper is a process, so the upper limit only catches a slip on the command line.
 pub type HelperCount = Int where 1 <= it <= 10_000
@@ -19,10 +21,14 @@ data Ticket { ready_at: MonotonicTime, crashes: Int = 0 }
 
 pub type Schedule {
   pub readonly helpers: HelperCount,
-  pub readonly running: Set<Text> = Set(),
+  pub readonly running: Map<Text, Frozen<Run>> = Map(),
+  // The running checks that have been told to stop. Each keeps its helper until it has ended.
+  pub readonly stopping: Set<Text> = Set(),
   tickets: Map<Text, Ticket> = Map(),
 }
   claim @running.size <= @helpers
+  claim every id, run in @running { run.id == id }
+  claim every id in @stopping { @running.has(id) }
 
 pub fn Schedule.new(helpers: HelperCount) -> Schedule { Schedule { helpers } }
 
@@ -56,12 +62,47 @@ pub fn Schedule.start_next(edit self, needs: [Need], now: MonotonicTime) -> Froz
 
   if @running.size >= @helpers { return none }
 
-  ready =
-    needs.filter(need => not @running.has(need.run.id) and @tickets[need.run.id].ready_at <= now)
+  ready = @ready(needs, now)
   next = try ready.min_by(need => (not @is_urgent(need), @tickets[need.run.id].ready_at))
   prove needs.has(next) and @is_waiting(next, now)
-  @running.add(next.run.id)
+  @running[next.run.id] = next.run
   next.run
+}
+
+// Returns the runs whose checks have to stop, so that each run that's ready can have a helper.
+pub fn Schedule.make_room(
+  edit self,
+  needs: [Need],
+  rulings: Rulings,
+  now: MonotonicTime,
+) -> List<Text> {
+  claim identical(self, Schedule { ..old self, stopping: @stopping })
+  claim every id: Text {
+    @stopping.has(id) == ((old @stopping).has(id) or result.has(id))
+  }
+
+  // A run that could still win never loses its check.
+  claim every id in result { @running.get(id) is some(run) and rulings.exclude(run.value) }
+  claim if not result.is_empty() {
+    any need in needs { @is_waiting(need, now) }
+  }
+
+  excluded = @running.keys().filter(id => {
+    not @stopping.has(id) and rulings.is_excluded(@running[id].value)
+  })
+
+  // A run that's on several boards only needs one helper.
+  waiting = Set.of(@ready(needs, now).map(need => need.run.id))
+  free_soon = @helpers - @running.size + @stopping.size
+  chosen = copy excluded.first_items(max(waiting.size - free_soon, 0))
+  @stopping.extend(chosen)
+  chosen
+}
+
+fn Schedule.ready(self, needs: [Need], now: MonotonicTime) -> List<Need> {
+  needs.filter(need => {
+    not @running.has(need.run.id) and (@tickets.get(need.run.id)?.ready_at else now) <= now
+  })
 }
 
 fn Schedule.is_urgent(self, need: Need) -> Bool { need.is_board_closed and not @is_stuck(need) }
@@ -70,10 +111,19 @@ pub fn Schedule.is_stuck(self, need: Need) -> Bool {
   @tickets.get(need.run.id) is some(ticket) and ticket.crashes >= crashes_until_stuck
 }
 
+// Frees the helper. The run keeps its turn and its count of crashes, in case it's needed again.
+pub fn Schedule.release(edit self, run: Str) {
+  claim every id: Text { @running.has(id) == ((old @running).has(id) and id != run) }
+  claim identical(@tickets, old @tickets)
+
+  _ = @running.swap_remove(run)
+  @stopping.swap_remove(run)
+}
+
 pub fn Schedule.finish(edit self, run: Str) {
   claim every id: Text { @running.has(id) == ((old @running).has(id) and id != run) }
 
-  @running.swap_remove(run)
+  @release(run)
   @tickets.swap_remove(run)
 }
 
@@ -89,7 +139,7 @@ pub fn Schedule.retry_later(edit self, run: Str, now: MonotonicTime) -> Bool {
 
   claim every id: Text { @running.has(id) == ((old @running).has(id) and id != run) }
 
-  @running.swap_remove(run)
+  @release(run)
   edit ticket = @tickets[run]
   ticket.crashes += 1
   ticket.ready_at = now + backoff.delay_after(ticket.crashes, first_pause, longest_pause)

@@ -58,3 +58,34 @@ test "runs that always hang the checker don't keep it from an open board for goo
 
   expect turns == "abababababcab"
 }
+
+fn bans_of(players: [Str]) -> Rulings {
+  var rulings = Rulings.new()
+  for player in players { rulings.add(player, :player(player)) }
+  rulings
+}
+
+test "a helper that's about to be free counts, so no other check is stopped for the same run" {
+  var schedule = Schedule.new(2)
+  now = Clock.monotonic()
+  rulings = bans_of(["a", "b"])
+  expect schedule.start_all([need("a"), need("b")], now) == "a b"
+  expect schedule.make_room([], rulings, now) == []
+  expect schedule.make_room([need("c"), need("c", true)], rulings, now) == ["a"]
+  expect schedule.make_room([need("c")], rulings, now) == []
+  expect schedule.start_all([need("c")], now) == ""
+
+  schedule.release("a")
+  expect schedule.start_all([need("c"), need("d"), need("e")], now) == "c"
+  expect schedule.make_room([need("c"), need("d"), need("e")], rulings, now) == ["b"]
+}
+
+test "no check is stopped for a run that's held back after a crash" {
+  var schedule = Schedule.new(1)
+  now = Clock.monotonic()
+  expect schedule.start_all([need("a")], now) == "a"
+  _ = schedule.retry_later("a", now)
+  expect schedule.start_all([need("a"), need("b")], now) == "b"
+  expect schedule.make_room([need("a")], bans_of(["b"]), now + 999ms) == []
+  expect schedule.make_room([need("a")], bans_of(["b"]), now + 1s) == ["b"]
+}

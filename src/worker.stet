@@ -19,6 +19,22 @@ const inbox_size = 16
 shared port Inbox = queue.Queue<News> { handle }
 shared port Jobs = queue.Queue<Frozen<Run>> { handle }
 
+shared port Stops = StopRequests { add, remove, has }
+
+// The runs whose checks the coordinator wants stopped. A request stays until the check has ended,
+// since its helper may not have begun yet.
+type StopRequests { runs: Set<Text> = Set() }
+
+const stop_requested = tasks.Notify.new()
+
+fn StopRequests.add(edit self, run: Text) {
+  @runs.add(run)
+  stop_requested.wake_all()
+}
+
+fn StopRequests.remove(edit self, run: Text) { @runs.swap_remove(run) }
+fn StopRequests.has(self, run: Text) -> Bool { @runs.has(run) }
+
 fn inbox(take request: queue.Request<News>) -> queue.Response<News> { Inbox.handle(request) }
 
 fn jobs(take request: queue.Request<Frozen<Run>>) -> queue.Response<Frozen<Run>> {
@@ -33,6 +49,7 @@ pub fn run(state_folder: Path, checker: Checker, helpers: HelperCount) -> Set<Te
   claim never uses Stdout except [Coordinator.publish]
   claim never uses programs except [run_checks]
   claim never uses jobs except [Coordinator.hand_out, run_checks]
+  claim never uses Stops.add except [Coordinator.stop_check]
   claim if succeeds {
     any Coordinator.run returned stuck { identical(stuck, result) }
   }
@@ -52,7 +69,9 @@ pub fn run(state_folder: Path, checker: Checker, helpers: HelperCount) -> Set<Te
     schedule: Schedule.new(helpers),
   }
 
-  with Inbox = queue.Queue<News>.new(inbox_size), Jobs = queue.Queue<Frozen<Run>>.new(helpers) {
+  with Inbox = queue.Queue<News>.new(inbox_size),
+      Jobs = queue.Queue<Frozen<Run>>.new(helpers),
+      Stops = StopRequests {} {
     tasks.cancel_when(
       () => coordinator.run(),
       () => {
@@ -143,6 +162,7 @@ fn Coordinator.start_checks_and_wait(edit self, needs: [Need]) -> List<News> {
 
   now = Clock.monotonic()
   while @schedule.start_next(needs, now) is some(next) { @hand_out(next) }
+  for run in @schedule.make_room(needs, @desk.contest.rulings, now) { @stop_check(run) }
 
   pause = @schedule.time_until_retry(needs, now)
   match take tasks.limit_waits(pause, () => queue.pop_many(inbox, inbox_size)) {
@@ -159,6 +179,13 @@ fn Coordinator.hand_out(self, next: Frozen<Run>) {
   if not queue.try_put(jobs, next) { panic("the queue has room for each helper's run") }
 }
 
+fn Coordinator.stop_check(self, id: Text) {
+  // Only a run that's excluded at this moment has its check stopped.
+  proved require @schedule.running.get(id) is some(run) and @desk.contest.rulings.exclude(run.value)
+
+  Stops.add(id)
+}
+
 fn Coordinator.receive(edit self, take news: News) {
   // A crash is never taken for a verdict.
   claim before Desk.receive_verdict(_, run, verdict) {
@@ -167,6 +194,12 @@ fn Coordinator.receive(edit self, take news: News) {
 
   claim if old news is :checked(finding) and finding.outcome is :judged(verdict) {
     Desk.receive_verdict(_, finding.run, verdict) called
+  }
+
+  // A check that was stopped counts for nothing, not even as a crash.
+  claim if old news is :checked(finding) and finding.outcome is :stopped {
+    identical(@desk, old @desk)
+      and every id: Text { @schedule.crashes_of(id) == (old @schedule).crashes_of(id) }
   }
 
   // A run is announced as stuck on its fifth crash, and on no other news.
@@ -205,15 +238,19 @@ fn Coordinator.receive(edit self, take news: News) {
     :lines(lines) => for line in lines { @desk.receive_line(line) }
     :end_of_input => @has_input_ended = true
     :input_failed(e) => fail e
-    :checked(finding) => match finding.outcome {
-      :judged(verdict) => {
-        @desk.receive_verdict(finding.run, verdict)
-        @schedule.finish(finding.run)
-      }
-      :crashed(reason) => {
-        Log.line("scores: no verdict on run {finding.run}: {system.unquoted_line(reason)}")
-        is_newly_stuck = @schedule.retry_later(finding.run, Clock.monotonic())
-        if is_newly_stuck { @desk.announce_stuck(finding.run, finding.player) }
+    :checked(finding) => {
+      Stops.remove(finding.run)
+      match finding.outcome {
+        :judged(verdict) => {
+          @desk.receive_verdict(finding.run, verdict)
+          @schedule.finish(finding.run)
+        }
+        :crashed(reason) => {
+          Log.line("scores: no verdict on run {finding.run}: {system.unquoted_line(reason)}")
+          is_newly_stuck = @schedule.retry_later(finding.run, Clock.monotonic())
+          if is_newly_stuck { @desk.announce_stuck(finding.run, finding.player) }
+        }
+        :stopped => @schedule.release(finding.run)
       }
     }
   }
@@ -227,8 +264,13 @@ fn run_checks(checker: Checker) {
     last queue.pop<Frozen<Run>> returned job and job is :ok(handed) and handed.value == run
   }
 
-  while queue.pop(jobs) is :ok(next) { send(:checked(checker.check(next.value))) }
+  while queue.pop(jobs) is :ok(next) {
+    finding = tasks.cancel_when(() => checker.check(next.value), () => wait_for_stop(next.id))
+    send(:checked(finding))
+  }
 }
+
+fn wait_for_stop(run: Text) { _ = stop_requested.wait_until(forever, () => Stops.has(run)) }
 
 fn forward_input() {
   read_input(lines => send(:lines(lines))) catch e { return send(:input_failed(e)) }

@@ -53,6 +53,30 @@ wait_until has_ended "$(cat sleeper)"
 "$PROGRAM" --state killed --checker "$example/replay.py" < /dev/null > out
 expect_winners
 
+# A banned bot's check is stopped with all that it started, even if that ignores SIGTERM or has left
+# its group. What it prints as it's stopped is no verdict.
+cat > stubborn <<'END'
+#!/bin/sh
+read -r run
+case "$run" in *Lan*) [ -e "/proc/$(cat orphan)" ] || echo valid; exit ;; esac
+trap 'echo invalid; exit 0' TERM
+setsid --fork sh -c 'trap "" TERM; echo $$ > orphan; exec sleep 60'
+sleep 60 &
+wait
+END
+chmod +x stubborn
+{
+  echo '{"type":"open","board":"daily","prizes":1}'
+  echo '{"type":"submit","run":"r1","player":"Bot","score":9,"boards":["daily"],"replay":""}'
+  echo '{"type":"submit","run":"r2","player":"Lan","score":5,"boards":["daily"],"replay":""}'
+  wait_until test -s orphan
+  echo '{"type":"ban","ruling":"c1","player":"Bot"}'
+  wait_until grep -qs '"run":"r2","verified":true' stopped.out
+  echo '{"type":"ask","player":"Bot"}'
+} | "$PROGRAM" --state stopped --checker ./stubborn --helpers 1 > stopped.out 2> err
+grep -q '"run":"r1","score":9,"verdict":"unchecked"' stopped.out
+[ "$(grep -c 'no verdict on run' err)" = 0 ]
+
 # Input that can't be read isn't taken for input that has ended.
 code=0
 "$PROGRAM" --state unread --checker "$example/replay.py" < . > out 2> err || code=$?

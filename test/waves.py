@@ -1,0 +1,95 @@
+#!/usr/bin/env python3
+"""Times waves of rulings against a bot that has the top of three boards, and restarts after them.
+
+The bot's checks never end, and Lan's waits until every line has its reply. So until then the boards
+stay provisional, and each ruling has to work out again whether they're final.
+"""
+import json
+import os
+import subprocess
+import tempfile
+
+boards = ["daily", "regional", "weekly"]
+with open("checker", "w") as checker:
+    checker.write("""#!/bin/sh
+read -r run
+case "$run" in *Lan*) ;; *) exec sleep 600 ;; esac
+until [ -e answered ]; do sleep 0.05; done
+echo valid
+""")
+os.chmod("checker", 0o755)
+
+
+def line(**fields):
+    return json.dumps(fields) + "\n"
+
+
+def entries(size, accounts):
+    """Opens the boards, and submits the bot's runs and then Lan's."""
+    runs = [(f"r{n}", f"bot{n % accounts}", 999) for n in range(size)] + [("lan", "Lan", 8)]
+    return [line(type="open", board=board, prizes=3) for board in boards] + [
+        line(type="submit", run=run, player=player, score=score, boards=boards, replay="")
+        for run, player, score in runs
+    ]
+
+
+def strikes(numbers, prefix="c"):
+    return [line(type="strike", ruling=f"{prefix}{n}", run=f"r{n}") for n in numbers]
+
+
+def bans(numbers, accounts, prefix="c"):
+    return [line(type="ban", ruling=f"{prefix}{n}", player=f"bot{n % accounts}") for n in numbers]
+
+
+def lifts(numbers, prefix="c"):
+    return [line(type="lift", ruling=f"{prefix}{n}") for n in numbers]
+
+
+closes = [line(type="close", board=board) for board in boards]
+
+
+def work(folder, lines):
+    """Runs a worker, which has to accept each line and let Lan win. Returns its seconds of CPU."""
+    with open(f"{folder}/feed", "w") as feed:
+        feed.writelines(lines)
+    with open(f"{folder}/feed") as feed:
+        command = [os.environ["PROGRAM"], "--state", "state", "--checker", os.path.abspath("checker")]
+        worker = subprocess.Popen(command, cwd=folder, stdin=feed, stdout=subprocess.PIPE)
+
+    accepted, last_standings = 0, {}
+    for reply in worker.stdout:
+        if reply.startswith(b'{"type":"standings"'):
+            standings = json.loads(reply)
+            winners = [place["run"] for place in standings["places"]]
+            last_standings[standings["board"]] = (standings["stage"], winners)
+        else:
+            accepted += 1
+            assert reply == b'{"type":"accepted","line":%d}\n' % accepted, reply
+            if accepted == len(lines):
+                open(f"{folder}/answered", "w").close()
+
+    _, status, usage = os.wait4(worker.pid, 0)
+    assert status == 0 and accepted == len(lines)
+    assert last_standings == {board: ("final", ["lan"]) for board in boards}, last_standings
+    return usage.ru_utime + usage.ru_stime
+
+
+def time_wave(lines):
+    """Returns the seconds for the lines, for a restart, and for sending them all again."""
+    with tempfile.TemporaryDirectory(dir=".") as folder:
+        return [work(folder, lines), work(folder, []), work(folder, lines)]
+
+
+size = 50_000
+down = range(size)
+waves = {
+    "strikes after the close": entries(size, 1) + closes + strikes(down),
+    "bans after the close": entries(size, size) + closes + bans(down, size),
+    "strikes before the close": entries(size, 1) + strikes(down) + closes,
+    "lifts after the close":
+        entries(size, 1) + strikes(down) + closes + lifts(reversed(down)) + bans([0], 1, "last"),
+}
+for name, lines in waves.items():
+    seconds = time_wave(lines)
+    print(name, *(f"{each:.2f} s" for each in seconds), flush=True)
+    assert max(seconds) < 5, name

@@ -4,8 +4,10 @@
 The bot's checks never end, and Lan's waits until every line has its reply. So until then the boards
 stay provisional, and each ruling has to work out again whether they're final.
 """
+import itertools
 import json
 import os
+import random
 import subprocess
 import tempfile
 
@@ -93,3 +95,29 @@ for name, lines in waves.items():
     seconds = time_wave(lines)
     print(name, *(f"{each:.2f} s" for each in seconds), flush=True)
     assert max(seconds) < 5, name
+
+
+def long_wave(size, kind, has_many_accounts, order):
+    """Rules on each run, lifts and renews the best one's ruling over and over, and lifts and renews all."""
+    accounts = size if has_many_accounts else 1
+    numbers = list(range(size))
+    if order == "up":
+        numbers.reverse()
+    elif order == "shuffled":
+        random.Random(1).shuffle(numbers)
+
+    def rule(numbers, prefix):
+        return strikes(numbers, prefix) if kind == "strikes" else bans(numbers, accounts, prefix)
+
+    lines = entries(size, accounts) + closes + rule(numbers, "c") + lifts([0])
+    for turn in range(size // 4):
+        lines += rule([0], f"turn{turn}-") + lifts([0], f"turn{turn}-")
+    return lines + lifts(numbers) + rule(numbers, "again")
+
+
+# Whatever the wave, a line costs no more for all those before it. If it did, four times the wave
+# would take sixteen times as long.
+for case in itertools.product(["strikes", "bans"], [False, True], ["down", "up", "shuffled"]):
+    small, large = (time_wave(long_wave(size, *case)) for size in [5_000, 20_000])
+    print(*case, *(f"{a:.2f} to {b:.2f} s" for a, b in zip(small, large)), flush=True)
+    assert all(b < 8 * a + 0.5 for a, b in zip(small, large)), case

@@ -25,7 +25,11 @@ pub spec fn Ladder.is_led_by(self, top: Entry) -> Bool {
   @entries().has(top) and every other in @entries() { other == top or ranking.beats(top, other) }
 }
 
-pub fn Ladder.has(self, entry: Entry) -> Bool { @by_rank.has(sort_key(entry)) }
+pub fn Ladder.has(self, entry: Entry) -> Bool {
+  claim result == @entries().has(entry)
+
+  @by_rank.get(sort_key(entry)) == entry
+}
 
 pub fn Ladder.has_only(self, runs: Set<Text>) -> Bool {
   claim result == every entry in @entries() { runs.has(entry.run.id) }
@@ -53,6 +57,24 @@ pub fn Ladder.best(self) -> Entry? {
   claim if result is some(top) { @is_led_by(top) } else { @entries().is_empty() }
 
   @by_rank.first()?.value
+}
+
+pub fn Ladder.first(self, count: Int) -> List<Entry> {
+  proved require count >= 0
+  claim result == @entries()[..min(count, @entries().size)]
+
+  spec entries = @entries()
+  var found = List<Entry>()
+  for at, row in @rows() {
+    invariant at <= entries.size and _rest.entries().map(rest => rest.value) == entries[at..]
+    invariant at <= count and found == entries[..at]
+
+    if at == count { break }
+    prove row.value == entries[at]
+    found.push(row.value)
+  }
+
+  found
 }
 
 pub fn Ladder.add(edit self, entry: Entry) {

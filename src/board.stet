@@ -1,7 +1,8 @@
 // One leaderboard. It keeps every run that was entered, so a player's lesser runs are still there
 // when a better one proves false or is struck.
-import ./ladder { Ladder, sort_key }
+import ./contenders { Contenders }
 import ./ranking { Entry, Run }
+import ./roster { Roster }
 import ./rulings { Rulings }
 import ./verdicts { Verdicts }
 
@@ -12,26 +13,22 @@ pub type Board {
   // The totals that it had before, so that a line that's sent again can be told from a new one.
   earlier_prizes: Set<Int> = Set(),
   pub readonly is_closed: Bool = false,
-  // Only each player's best run is ranked against the others, so a flood of lesser runs doesn't
-  // slow down the standings.
-  by_player: Map<Text, Ladder> = Map(),
-  bests: Ladder = Ladder.new(),
+  entered: ProofOnly<List<Entry>> = proof_only([]),
+  contenders: Contenders = Contenders.new(),
+  // The runs that are false or struck wait here, so that no ranking has to pass over them.
+  set_aside: Roster = Roster.new(),
   // A final board's winners are kept here before a ruling or a lift could change them. Until then
   // they're worked out like any other standings, since nothing else can.
   pub readonly sealed_winners: List<Entry>? = none,
 }
-  claim every player, own in @by_player {
-    every entry in own.entries() { entry.run.player == player }
+  // Each run that was entered is kept, in one place or the other.
+  claim every entry: Entry {
+    @entered.has(entry) == (@contenders.runs.holds(entry) or @set_aside.holds(entry))
+      and not (@contenders.runs.holds(entry) and @set_aside.holds(entry))
   }
-  // `bests` has each player's best run, and no other.
-  claim every player, _ in @by_player {
-    any top in @bests.entries() { top.run.player == player }
-  }
-  claim every top in @bests.entries() {
-    @by_player.get(top.run.player) is some(own) and own.is_led_by(top)
-  }
+  claim every entry in @entered { @contenders.runs.knows(entry.run.player) }
   claim every entry: Entry, other: Entry {
-    if @holds(entry) and @holds(other) { entry == other or are_distinct(entry, other) }
+    if @entered.has(entry) and @entered.has(other) { entry == other or are_distinct(entry, other) }
   }
   claim if @sealed_winners is not none { @is_closed }
   claim every total in @earlier_prizes { total < @prizes }
@@ -55,57 +52,85 @@ pub spec fn Board.has_totals_of(self, was: Board) -> Bool {
   @prizes == was.prizes and identical(@earlier_prizes, was.earlier_prizes)
 }
 
-pub spec fn Board.entries(self) -> [Entry] { entries_of(@by_player) }
+pub spec fn Board.entries(self) -> [Entry] { @entered }
 
-spec fn entries_of(by_player: Map<Text, Ladder>) -> [Entry] {
-  opaque
-  by_player.entry_list().flat_map(own => own.value.entries())
-}
-
-spec fn Board.holds(self, entry: Entry) -> Bool {
-  @by_player.get(entry.run.player) is some(own) and own.entries().has(entry)
-}
-
-proof fn entries_are_the_players_own(by_player: Map<Text, Ladder>) {
-  require every player, own in by_player {
-    every entry in own.entries() { entry.run.player == player }
-  }
-
-  claim every entry: Entry {
-    entries_of(by_player).has(entry)
-      == (by_player.get(entry.run.player) is some(own) and own.entries().has(entry))
-  }
+pub spec fn Board.has_runs_of(self, was: Board) -> Bool {
+  @entries() == was.entries()
+    and every player: Text { @has_player(player) == was.has_player(player) }
 }
 
 pub fn Board.has(self, entry: Entry) -> Bool {
-  @by_player.get(entry.run.player) is some(own) and own.has(entry)
+  @contenders.runs.has(entry) or @set_aside.has(entry)
 }
 
 pub fn Board.has_player(self, player: Str) -> Bool {
   claim result or every entry in @entries() { entry.run.player != player }
 
-  @by_player.has(player)
+  @contenders.runs.knows(player)
 }
 
-pub fn Board.enter(edit self, entry: Entry) {
-  proved require not @is_closed
+// What a verdict, a ruling or a lift is about.
+pub type Subject = player(Text) | run(Entry)
+
+// The contenders are just as these verdicts and rulings have them.
+pub spec fn Board.is_in_step(self, verdicts: Verdicts, rulings: Rulings) -> Bool {
+  @is_in_step_but_for(none, verdicts, rulings)
+}
+
+pub spec fn Board.is_in_step_but_for(
+  self,
+  unreviewed: Subject?,
+  verdicts: Verdicts,
+  rulings: Rulings,
+) -> Bool {
+  every entry in @entries() {
+    player = entry.run.player
+    (unreviewed == Subject.run(entry)
+        or @set_aside.holds(entry)
+          == (verdicts.refuted.has(entry.run.id) or rulings.is_struck(entry.run.id)))
+      and (unreviewed == Subject.player(player)
+        or @contenders.banned.has(player) == rulings.is_banned(player))
+  }
+}
+
+// The two differ in no more than which of their runs contend.
+pub spec fn Board.is_like(self, was: Board) -> Bool {
+  @has_totals_of(was)
+    and @has_runs_of(was)
+    and @is_closed == was.is_closed
+    and @sealed_winners == was.sealed_winners
+}
+
+// Catches up with a change to the subject's verdict or rulings.
+pub fn Board.review(edit self, subject: Subject, verdicts: Verdicts, rulings: Rulings) {
+  proved require @is_in_step_but_for(subject, verdicts, rulings)
+  claim @is_in_step(verdicts, rulings) and @is_like(old self)
+
+  match subject {
+    :player(player) => @contenders.set_banned(player, rulings.is_banned(player))
+    :run(entry) => if verdicts.refuted.has(entry.run.id) or rulings.is_struck(entry.run.id) {
+      if not @contenders.runs.has(entry) { return }
+      @contenders.remove(entry)
+      @set_aside.add(entry)
+    } else if @set_aside.has(entry) {
+      @set_aside.remove(entry)
+      @contenders.add(entry)
+    }
+  }
+}
+
+pub fn Board.enter(edit self, entry: Entry, verdicts: Verdicts, rulings: Rulings) {
+  proved require not @is_closed and @is_in_step(verdicts, rulings)
   proved require every other in @entries() { are_distinct(entry, other) }
-  claim @has_totals_of(old self) and not @is_closed
+  claim @has_totals_of(old self) and not @is_closed and @is_in_step(verdicts, rulings)
   claim @entries().has(entry)
   claim every other in (old self).entries() { @entries().has(other) }
   claim every other in @entries() { other == entry or (old self).entries().has(other) }
 
-  proof entries_are_the_players_own(@by_player)
-  edit own = @by_player.get_or_insert_by(entry.run.player, Ladder.new)
-  best = own.best()
-  own.add(entry)
-  proof entries_are_the_players_own(@by_player)
-  if best is some(previous) {
-    if sort_key(previous) < sort_key(entry) { return }
-    @bests.remove(previous)
-  }
-
-  @bests.add(entry)
+  @contenders.set_banned(entry.run.player, rulings.is_banned(entry.run.player))
+  @contenders.add(entry)
+  @entered = proof_only(@entered + [entry])
+  @review(:run(entry), verdicts, rulings)
 }
 
 pub fn Board.close(edit self) {
@@ -192,6 +217,7 @@ pub proof fn Board.standings_are_unique(
 }
 
 pub fn Board.standings(self, verdicts: Verdicts, rulings: Rulings) -> Standings {
+  proved require @is_in_step(verdicts, rulings)
   claim @has_standings(verdicts, rulings, result)
 
   // Whatever checking every other run would find, the winners would be these. A board isn't sealed
@@ -202,7 +228,7 @@ pub fn Board.standings(self, verdicts: Verdicts, rulings: Rulings) -> Standings 
     }
   }
 
-  leaders = @sealed_winners else @leaders(@prizes, verdicts.refuted, rulings)
+  leaders = @sealed_winners else @leaders(@prizes, verdicts, rulings)
   places = leaders.map(entry => Place { entry, is_verified: verdicts.verified.has(entry.run.id) })
   stage: Stage = if not @is_closed {
     :open
@@ -239,7 +265,7 @@ pub spec fn Board.has_sound_seal(self, verdicts: Verdicts) -> Bool {
 
 // Returns none unless the board is final.
 pub fn Board.winners(self, verdicts: Verdicts, rulings: Rulings) -> List<Entry>? {
-  proved require @has_sound_seal(verdicts)
+  proved require @has_sound_seal(verdicts) and @is_in_step(verdicts, rulings)
   claim if result is some(winners) {
     @is_won_by(verdicts, rulings, winners)
   } else {
@@ -252,7 +278,7 @@ pub fn Board.winners(self, verdicts: Verdicts, rulings: Rulings) -> List<Entry>?
   // More places than there are verified runs can't all be verified, so there's no need to list the
   // rest.
   count = min(@prizes, verdicts.verified.size + 1)
-  leaders = @leaders(count, verdicts.refuted, rulings)
+  leaders = @leaders(count, verdicts, rulings)
   if not leaders.all(entry => verdicts.verified.has(entry.run.id)) {
     prove every shown: Standings {
       if @has_standings(verdicts, rulings, shown) { shown.stage != :final }
@@ -270,7 +296,6 @@ pub fn Board.winners(self, verdicts: Verdicts, rulings: Rulings) -> List<Entry>?
     return none
   }
 
-  proof entries_are_the_players_own(@by_player)
   proof pigeonhole(leaders, entry => entry.run.id, verdicts.verified.keys())
   leaders
 }
@@ -295,7 +320,7 @@ pub spec fn Board.is_raisable(self, verdicts: Verdicts, rulings: Rulings) -> Boo
 }
 
 pub fn Board.can_raise(self, verdicts: Verdicts, rulings: Rulings) -> Bool {
-  proved require @has_sound_seal(verdicts)
+  proved require @has_sound_seal(verdicts) and @is_in_step(verdicts, rulings)
   claim result == @is_raisable(verdicts, rulings)
 
   winners = @winners(verdicts, rulings) else return true
@@ -317,9 +342,9 @@ pub fn Board.can_raise(self, verdicts: Verdicts, rulings: Rulings) -> Bool {
 fn Board.leaves_someone_out(self, winners: [Entry], verdicts: Verdicts) -> Bool {
   claim result == @has_runner_up(winners, verdicts)
 
-  proof entries_are_the_players_own(@by_player)
   players = Set.of(winners.map(winner => winner.run.player))
-  @by_player.any((player, own) => not players.has(player) and not own.has_only(verdicts.refuted))
+  @contenders.runs.has_other_than(players, verdicts.refuted)
+    or @set_aside.has_other_than(players, verdicts.refuted)
 }
 
 // This is the board that `was`, with more prizes.
@@ -327,7 +352,7 @@ pub spec fn Board.is_raised_from(self, was: Board) -> Bool {
   @prizes > was.prizes
     and (every total: Int { @has_had(total) == (total == @prizes or was.has_had(total)) })
     and @is_closed == was.is_closed
-    and identical(@by_player, was.by_player)
+    and @has_runs_of(was)
     and @sealed_winners == was.sealed_winners
 }
 
@@ -371,18 +396,18 @@ pub proof fn Board.raise_keeps_final_standings(
 pub spec fn Board.is_sealed_from(self, was: Board, verdicts: Verdicts, rulings: Rulings) -> Bool {
   @has_totals_of(was)
     and @is_closed == was.is_closed
-    and identical(@by_player, was.by_player)
+    and @has_runs_of(was)
     and if @sealed_winners is some(winners) {
       was.is_won_by(verdicts, rulings, winners)
     } else {
-      identical(self, was) and was.is_provisional(verdicts, rulings)
+      was.sealed_winners is none and was.is_provisional(verdicts, rulings)
     }
 }
 
 // If the board is final, this puts its winners beyond the reach of later rulings.
 pub fn Board.seal_if_final(edit self, verdicts: Verdicts, rulings: Rulings) {
-  proved require @has_sound_seal(verdicts)
-  claim @is_sealed_from(old self, verdicts, rulings)
+  proved require @has_sound_seal(verdicts) and @is_in_step(verdicts, rulings)
+  claim @is_sealed_from(old self, verdicts, rulings) and @is_in_step(verdicts, rulings)
 
   if @sealed_winners is none { @sealed_winners = @winners(verdicts, rulings) }
 }
@@ -425,119 +450,10 @@ pub proof fn Board.standings_ignore_other_rulings(
   claim @has_standings(verdicts, later, shown)
 }
 
-// Returns the entries that would win `count` prizes if every run is genuine, apart from the
-// `refuted` ones.
-fn Board.leaders(self, count: Prizes, refuted: Set<Text>, rulings: Rulings) -> List<Entry> {
-  claim ranking.is_ranking(result, count, @eligible(rulings), refuted)
+// Returns the entries that would win `count` prizes if every unchecked run is genuine.
+fn Board.leaders(self, count: Prizes, verdicts: Verdicts, rulings: Rulings) -> List<Entry> {
+  proved require @is_in_step(verdicts, rulings)
+  claim ranking.is_ranking(result, count, @eligible(rulings), verdicts.refuted)
 
-  spec tops = @bests.entries()
-  proof @bests.entries_are_best_first()
-  proof entries_are_the_players_own(@by_player)
-  var places = List<Entry>()
-  for at, row in @bests.rows() {
-    invariant at <= tops.size and _rest.entries().map(rest => rest.value) == tops[at..]
-    invariant places.size <= count and ranking.is_in_order(places)
-    invariant every place in places { @contends(place, refuted, rulings) }
-    invariant every place in places {
-      every later in at..tops.size { tops[later].run.player != place.run.player }
-    }
-
-    invariant every earlier in 0..at {
-      every entry: Entry {
-        if entry.run.player == tops[earlier].run.player and @contends(entry, refuted, rulings) {
-          is_accounted_for(entry, count, places)
-        }
-      }
-    }
-
-    top = row.value
-    prove top == tops[at]
-    if places.size == count and sort_key(places[count - 1]) < sort_key(top) {
-      prove every place in places { ranking.beats(place, top) }
-      prove every later in at..tops.size {
-        every entry: Entry {
-          if entry.run.player == tops[later].run.player and @holds(entry) {
-            entry == top or ranking.beats(top, entry)
-          }
-        }
-      }
-
-      prove every entry: Entry {
-        if @contends(entry, refuted, rulings) { is_accounted_for(entry, count, places) }
-      }
-
-      break
-    }
-
-    if @contender(top, refuted, rulings) is some(entry) { admit(edit places, entry, count) }
-  }
-
-  prove every entry: Entry {
-    if @contends(entry, refuted, rulings) { is_accounted_for(entry, count, places) }
-  }
-
-  places
-}
-
-spec fn Board.contends(self, entry: Entry, refuted: Set<Text>, rulings: Rulings) -> Bool {
-  @holds(entry) and not refuted.has(entry.run.id) and not rulings.exclude(entry.run.value)
-}
-
-spec fn is_accounted_for(entry: Entry, prizes: Int, places: [Entry]) -> Bool {
-  ranking.is_represented(entry, places) or ranking.is_outranked(entry, prizes, places)
-}
-
-// Returns the best run that counts, of the player whose best of all is `top`.
-fn Board.contender(self, top: Entry, refuted: Set<Text>, rulings: Rulings) -> Entry? {
-  proved require @bests.entries().has(top)
-  claim if result is some(best) {
-    best.run.player == top.run.player and @contends(best, refuted, rulings)
-  }
-
-  claim every entry: Entry {
-    if entry.run.player == top.run.player and @contends(entry, refuted, rulings) {
-      result is some(best) and (best == entry or ranking.beats(best, entry))
-    }
-  }
-
-  if rulings.is_banned(top.run.player) { return none }
-  if stands(top, refuted, rulings) { return top }
-
-  own = @by_player[top.run.player]
-  spec entries = own.entries()
-  proof own.entries_are_best_first()
-  for at, row in own.rows() {
-    invariant at <= entries.size and _rest.entries().map(rest => rest.value) == entries[at..]
-    invariant every earlier in 0..at { not @contends(entries[earlier], refuted, rulings) }
-
-    if stands(row.value, refuted, rulings) { return row.value }
-  }
-
-  none
-}
-
-fn stands(entry: Entry, refuted: Set<Text>, rulings: Rulings) -> Bool {
-  not refuted.has(entry.run.id) and not rulings.is_struck(entry.run.id)
-}
-
-// Gives a new player's entry its place in the order, and drops whoever is then beyond the prizes.
-fn admit(edit places: List<Entry>, entry: Entry, prizes: Prizes) {
-  proved require places.size <= prizes and ranking.is_in_order(places)
-  proved require every place in places {
-    place.run.player != entry.run.player and place.number != entry.number
-  }
-
-  claim places.size <= prizes and ranking.is_in_order(places)
-  claim every place in places { place == entry or (old places).has(place) }
-  claim every other: Entry {
-    if is_accounted_for(other, prizes, old places)
-        or other == entry
-        or (other.run.player == entry.run.player and ranking.beats(entry, other)) {
-      is_accounted_for(other, prizes, places)
-    }
-  }
-
-  at = places.partition_point(place => sort_key(place) < sort_key(entry))
-  places.insert(at, entry)
-  places.truncate(prizes)
+  @contenders.leaders(count)
 }

@@ -1,11 +1,12 @@
 import sim
+import ./verdicts { Verdict }
 
 // Each run is a player and a score. Its id is "r" and its position in the list.
 fn board_of(prizes: Prizes, runs: [(Str, Int)]) -> Board {
   var board = Board.new(prizes)
   for number, (player, score) in runs {
     run = Run { id: "r{number}", player, score, replay: "" }
-    board.enter(Entry { number, run: Frozen.of(run) })
+    board.enter(Entry { number, run: Frozen.of(run) }, Verdicts.new(), Rulings.new())
   }
 
   board
@@ -13,8 +14,18 @@ fn board_of(prizes: Prizes, runs: [(Str, Int)]) -> Board {
 
 fn ids_of(entries: [Entry]) -> Text { entries.map(entry => entry.run.id).join(" ") }
 
-fn leaders_without(board: Board, refuted: [Text]) -> Text {
-  ids_of(board.leaders(board.prizes, Set.of(refuted), Rulings.new()))
+fn Board.judge(edit self, edit verdicts: Verdicts, run: Text, verdict: Verdict) {
+  entry = @leaders(Int.max_value(), verdicts, Rulings.new())
+      .first_where(entry => entry.run.id == run)
+    else panic("only a player's best run is judged")
+  verdicts.record(run, verdict)
+  @review(:run(entry), verdicts, Rulings.new())
+}
+
+fn leaders_without(take board: Board, refuted: [Text]) -> Text {
+  var verdicts = Verdicts.new()
+  for run in refuted { board.judge(edit verdicts, run, :invalid) }
+  ids_of(board.leaders(board.prizes, verdicts, Rulings.new()))
 }
 
 test "the highest scores lead, and a tie goes to the earlier submission" {
@@ -47,14 +58,14 @@ test "scores at the ends of the range keep their order" {
 test "a board is final once it's closed and its leaders are verified" {
   var board = board_of(2, [("Lan", 9), ("Minh", 8), ("An", 7), ("Hoa", 6)])
   var verdicts = Verdicts.new()
-  verdicts.record("r0", :valid)
+  board.judge(edit verdicts, "r0", :valid)
   expect board.standings(verdicts, Rulings.new()).stage == :open
 
   board.close()
-  verdicts.record("r1", :invalid)
+  board.judge(edit verdicts, "r1", :invalid)
   expect board.standings(verdicts, Rulings.new()).stage == :closed
 
-  verdicts.record("r2", :valid)
+  board.judge(edit verdicts, "r2", :valid)
   expect board.standings(verdicts, Rulings.new()).stage == :final  // Hoa's run was never checked.
 }
 
@@ -96,7 +107,11 @@ test "checking only the leaders, in any order, finds the true winners" (
     unchecked =
       board.standings(verdicts, Rulings.new()).places.filter(place => not place.is_verified)
     entry = unchecked[Sim.below(unchecked.size)].entry
-    verdicts.record(entry.run.id, if attempts[entry.number].is_genuine { :valid } else { :invalid })
+    board.judge(
+      edit verdicts,
+      entry.run.id,
+      if attempts[entry.number].is_genuine { :valid } else { :invalid },
+    )
   }
 
   winners = board.standings(verdicts, Rulings.new()).places.map(place => place.entry.number)

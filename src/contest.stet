@@ -1,6 +1,6 @@
 // All the boards, runs, verdicts and rulings. They only change through `apply`, so the same changes
 // in the same order always rebuild the same contest.
-import ./board { Board, Prizes, Standings }
+import ./board { Board, Prizes, Standings, Subject }
 import ./ranking { Entry, Run }
 import ./rulings { Rulings, Target }
 import ./verdicts { Verdict, Verdicts }
@@ -77,6 +77,7 @@ pub type Contest {
     every name in accepted.boards { @boards.has(name) }
   }
   claim every _, each in @boards { each.has_sound_seal(@verdicts) }
+  claim every _, each in @boards { each.is_in_step(@verdicts, @rulings) }
 
 pub fn Contest.new() -> Contest {
   claim result.boards.is_empty() and result.rulings.targets.is_empty()
@@ -396,18 +397,25 @@ fn Contest.submit(edit self, submission: Submission) -> Effect {
   if names.all(name => @boards[name].is_closed) { fail Refusal.no_open_board }
 
   entry = Entry { number: @runs.size, run: Frozen.of(run) }
-  enter_on_open_boards(edit @boards, names, entry)
+  enter_on_open_boards(edit @boards, names, entry, @verdicts, @rulings)
   @runs[run.id] = Accepted { entry, boards: names }
   @entries_by_player.get_or_insert(run.player, []).push(entry)
   :changed
 }
 
-fn enter_on_open_boards(edit boards: Map<Text, Board>, names: [Text], entry: Entry) {
+fn enter_on_open_boards(
+  edit boards: Map<Text, Board>,
+  names: [Text],
+  entry: Entry,
+  verdicts: Verdicts,
+  rulings: Rulings,
+) {
+  proved require every _, each in boards { each.is_in_step(verdicts, rulings) }
   proved require every _, each in boards {
     every other in each.entries() { other.number < entry.number and other.run.id != entry.run.id }
   }
 
-  claim every name, _ in boards { (old boards).has(name) }
+  claim every name, now in boards { (old boards).has(name) and now.is_in_step(verdicts, rulings) }
   claim every name, was in old boards {
     boards.get(name) is some(now)
       and if names.has(name) and not was.is_closed {
@@ -418,7 +426,10 @@ fn enter_on_open_boards(edit boards: Map<Text, Board>, names: [Text], entry: Ent
   }
 
   for at, name in names {
-    invariant every key, _ in boards { (old boards).has(key) }
+    invariant every key, now in boards {
+      (old boards).has(key) and now.is_in_step(verdicts, rulings)
+    }
+
     invariant every key, was in old boards {
       boards.get(key) is some(now)
         and if names[..at].has(key) and not was.is_closed {
@@ -430,7 +441,7 @@ fn enter_on_open_boards(edit boards: Map<Text, Board>, names: [Text], entry: Ent
 
     if names[..at].has(name) { continue }
     edit named = boards[name]
-    if not named.is_closed { named.enter(entry) }
+    if not named.is_closed { named.enter(entry, verdicts, rulings) }
   }
 }
 
@@ -442,16 +453,49 @@ fn Contest.close(edit self, name: Text) -> Effect {
 }
 
 fn Contest.judge(edit self, run: Text, verdict: Verdict) -> Effect {
-  if not @runs.has(run) { fail Refusal.unknown_run(run) }
+  accepted = @runs.get(run) else fail Refusal.unknown_run(run)
   if @verdicts.has(run) { return :repeat }
   @verdicts.record(run, verdict)
+  review(edit @boards, accepted.boards, :run(accepted.entry), @verdicts, @rulings)
   proof @standings_survive_verdict(old self, run, verdict)
   :changed
 }
 
+// Has the named boards catch up with a change to the subject's verdict or rulings.
+fn review(
+  edit boards: Map<Text, Board>,
+  names: [Text],
+  subject: Subject,
+  verdicts: Verdicts,
+  rulings: Rulings,
+) {
+  proved require every name, each in boards {
+    each.is_in_step_but_for(subject, verdicts, rulings)
+      and (names.has(name) or each.is_in_step(verdicts, rulings))
+  }
+
+  claim are_alike(boards, old boards)
+  claim every _, now in boards { now.is_in_step(verdicts, rulings) }
+
+  for at, name in names {
+    invariant are_alike(boards, old boards)
+    invariant every key, now in boards {
+      now.is_in_step_but_for(subject, verdicts, rulings)
+        and (names[at..].has(key) or now.is_in_step(verdicts, rulings))
+    }
+
+    boards[name].review(subject, verdicts, rulings)
+  }
+}
+
+pub spec fn are_alike(boards: Map<Text, Board>, earlier: Map<Text, Board>) -> Bool {
+  (every name, _ in boards { earlier.has(name) })
+    and every name, was in earlier { boards.get(name) is some(now) and now.is_like(was) }
+}
+
 // A verdict leaves final boards alone, and those that its run didn't name.
 proof fn Contest.standings_survive_verdict(self, earlier: Contest, run: Text, verdict: Verdict) {
-  require identical(@boards, earlier.boards), identical(@rulings, earlier.rulings)
+  require are_alike(@boards, earlier.boards), identical(@rulings, earlier.rulings)
   require @verdicts.are_after(earlier.verdicts, run, verdict)
   claim every name: Text, shown: Standings {
     if earlier.has_standings(name, shown)
@@ -470,8 +514,10 @@ fn Contest.exclude(edit self, id: Text, target: Target) -> Effect {
   }
 
   if target is :run(run) and not @runs.has(run) { fail Refusal.unknown_run(run) }
-  @seal_final_boards(target)
+  subject = @subject_of(target)
+  names = @seal_final_boards(target)
   @rulings.add(id, target)
+  review(edit @boards, names, subject, @verdicts, @rulings)
   proof @standings_survive_ruling(old self, target)
   :changed
 }
@@ -479,20 +525,34 @@ fn Contest.exclude(edit self, id: Text, target: Target) -> Effect {
 fn Contest.lift(edit self, id: Text) -> Effect {
   target = @rulings.targets.get(id) else fail Refusal.unknown_ruling(id)
   if not @rulings.ids_against(target).has(id) { return :repeat }
-  @seal_final_boards(target)
+  subject = @subject_of(target)
+  names = @seal_final_boards(target)
   @rulings.lift(id)
+  review(edit @boards, names, subject, @verdicts, @rulings)
   proof @standings_survive_ruling(old self, @rulings.targets[id])
   :changed
 }
 
-// This has to come before the rulings change, while the boards still show their winners.
-fn Contest.seal_final_boards(edit self, target: Target) {
+fn Contest.subject_of(self, target: Target) -> Subject {
+  match target {
+    :player(player) => :player(player)
+    :run(run) => :run(@runs[run].entry)
+  }
+}
+
+// This has to come before the rulings change, while the boards still show their winners. It returns
+// the boards that the target is on.
+fn Contest.seal_final_boards(edit self, target: Target) -> List<Text> {
+  claim every name: Text { result.has(name) == (old self).is_on(target, name) }
   claim identical(self, Contest { ..old self, boards: @boards })
   claim (old self).is_sealed_as(@boards, target)
 
   names = @boards_of(target)
   for at, name in names {
-    invariant every key, _ in @boards { (old @boards).has(key) }
+    invariant every key, now in @boards {
+      (old @boards).has(key) and now.is_in_step(@verdicts, @rulings)
+    }
+
     invariant every key, was in old @boards {
       @boards.get(key) is some(now)
         and if names[..at].has(key) {
@@ -504,6 +564,8 @@ fn Contest.seal_final_boards(edit self, target: Target) {
 
     @boards[name].seal_if_final(@verdicts, @rulings)
   }
+
+  names
 }
 
 // `sealed` are this contest's boards, once those where the target's player has a run have been
@@ -514,7 +576,7 @@ spec fn Contest.is_sealed_as(self, sealed: Map<Text, Board>, target: Target) -> 
       and if @is_on(target, name) {
         now.is_sealed_from(was, @verdicts, @rulings)
       } else {
-        identical(now, was)
+        now.is_like(was)
       }
   }
 }

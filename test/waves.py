@@ -118,6 +118,6 @@ def long_wave(size, kind, has_many_accounts, order):
 # Whatever the wave, a line costs no more for all those before it. If it did, four times the wave
 # would take sixteen times as long.
 for case in itertools.product(["strikes", "bans"], [False, True], ["down", "up", "shuffled"]):
-    small, large = (time_wave(long_wave(size, *case)) for size in [5_000, 20_000])
+    small, large = (time_wave(long_wave(size, *case)) for size in [10_000, 40_000])
     print(*case, *(f"{a:.2f} to {b:.2f} s" for a, b in zip(small, large)), flush=True)
     assert all(b < 8 * a + 0.5 for a, b in zip(small, large)), case

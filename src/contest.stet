@@ -524,7 +524,7 @@ fn Contest.exclude(edit self, id: Text, target: Target) -> Effect {
 
 fn Contest.lift(edit self, id: Text) -> Effect {
   target = @rulings.targets.get(id) else fail Refusal.unknown_ruling(id)
-  if not @rulings.ids_against(target).has(id) { return :repeat }
+  if not @rulings.can_lift(id) { return :repeat }
   subject = @subject_of(target)
   names = @seal_final_boards(target)
   @rulings.lift(id)

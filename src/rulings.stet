@@ -13,18 +13,38 @@ pub fn Target.covers(self, run: Run) -> Bool {
   }
 }
 
+// The ids of all the rulings against one target, oldest first. A lift only has to find its id in
+// the set, however many there are.
+type Docket { ids: List<Text> = [], in_force: Set<Text> = Set() }
+  claim every id in @in_force { @ids.has(id) }
+
+fn Docket.standing(self) -> List<Text> { @ids.filter(id => @in_force.has(id)) }
+
+fn Docket.add(edit self, id: Text) {
+  proved require not @ids.has(id)
+  claim @ids == old @ids + [id] and @standing() == (old self).standing() + [id]
+
+  @ids.push(id)
+  @in_force.add(id)
+}
+
+fn Docket.lift(edit self, id: Text) {
+  claim @ids == old @ids and @standing() == (old self).standing().filter(other => other != id)
+
+  @in_force.swap_remove(id)
+}
+
 pub type Rulings {
   // Lifted rulings stay here, so that sending one again can't bring it back.
   pub readonly targets: Map<Text, Target> = Map(),
-  // The ids of those in force, by player and by run.
-  bans: Map<Text, List<Text>> = Map(),
-  strikes: Map<Text, List<Text>> = Map(),
+  bans: Map<Text, Docket> = Map(),     // by player
+  strikes: Map<Text, Docket> = Map(),  // by run
 }
-  claim every player, ids in @bans {
-    every id in ids { @targets.get(id) == Target.player(player) }
+  claim every player, docket in @bans {
+    every id in docket.ids { @targets.get(id) == Target.player(player) }
   }
-  claim every run, ids in @strikes {
-    every id in ids { @targets.get(id) == Target.run(run) }
+  claim every run, docket in @strikes {
+    every id in docket.ids { @targets.get(id) == Target.run(run) }
   }
 
 pub fn Rulings.new() -> Rulings {
@@ -36,8 +56,8 @@ pub fn Rulings.new() -> Rulings {
 // The ids of the rulings in force against the target, oldest first.
 pub spec fn Rulings.against(self, target: Target) -> [Text] {
   match target {
-    :player(player) => @bans.get(player) else []
-    :run(run) => @strikes.get(run) else []
+    :player(player) => @bans.get(player)?.standing() else []
+    :run(run) => @strikes.get(run)?.standing() else []
   }
 }
 
@@ -58,21 +78,31 @@ pub fn Rulings.ids_against(self, target: Target) -> List<Text> {
   claim result == @against(target)
 
   match target {
-    :player(player) => @bans.get(player) else []
-    :run(run) => @strikes.get(run) else []
+    :player(player) => @bans.get(player)?.standing() else []
+    :run(run) => @strikes.get(run)?.standing() else []
+  }
+}
+
+pub fn Rulings.can_lift(self, id: Text) -> Bool {
+  claim result == @is_in_force(id)
+
+  target = @targets.get(id) else return false
+  match target {
+    :player(player) => @bans.get(player) is some(docket) and docket.in_force.has(id)
+    :run(run) => @strikes.get(run) is some(docket) and docket.in_force.has(id)
   }
 }
 
 pub fn Rulings.is_banned(self, player: Str) -> Bool {
   claim result == not @against(:player(player)).is_empty()
 
-  @bans.get(player) is some(ids) and not ids.is_empty()
+  @bans.get(player) is some(docket) and not docket.in_force.is_empty()
 }
 
 pub fn Rulings.is_struck(self, run: Str) -> Bool {
   claim result == not @against(:run(run)).is_empty()
 
-  @strikes.get(run) is some(ids) and not ids.is_empty()
+  @strikes.get(run) is some(docket) and not docket.in_force.is_empty()
 }
 
 pub fn Rulings.is_excluded(self, run: Run) -> Bool {
@@ -94,8 +124,8 @@ pub fn Rulings.add(edit self, id: Text, target: Target) {
 
   @targets[id] = target
   match target {
-    :player(player) => @bans.get_or_insert(player, []).push(id)
-    :run(run) => @strikes.get_or_insert(run, []).push(id)
+    :player(player) => @bans.get_or_insert(player, Docket {}).add(id)
+    :run(run) => @strikes.get_or_insert(run, Docket {}).add(id)
   }
 }
 
@@ -107,8 +137,8 @@ pub fn Rulings.lift(edit self, id: Text) {
   }
 
   match @targets[id] {
-    :player(player) => @bans[player].retain(other => other != id)
-    :run(run) => @strikes[run].retain(other => other != id)
+    :player(player) => @bans[player].lift(id)
+    :run(run) => @strikes[run].lift(id)
   }
 }
 

@@ -74,6 +74,7 @@ pub type Subject = player(Text) | run(Entry)
 
 // The contenders are just as these verdicts and rulings have them.
 pub spec fn Board.is_in_step(self, verdicts: Verdicts, rulings: Rulings) -> Bool {
+  opaque
   @is_in_step_but_for(none, verdicts, rulings)
 }
 
@@ -133,9 +134,15 @@ pub fn Board.enter(edit self, entry: Entry, verdicts: Verdicts, rulings: Rulings
   @review(:run(entry), verdicts, rulings)
 }
 
+pub spec fn Board.is_closed_from(self, was: Board) -> Bool {
+  @is_closed
+    and @has_totals_of(was)
+    and @entries() == was.entries()
+    and @sealed_winners == was.sealed_winners
+}
+
 pub fn Board.close(edit self) {
-  claim @is_closed and @has_totals_of(old self) and @entries() == (old self).entries()
-  claim @sealed_winners == old @sealed_winners
+  claim @is_closed_from(old self)
 
   @is_closed = true
 }

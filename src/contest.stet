@@ -365,6 +365,15 @@ proof fn Contest.standings_survive_raise(self, earlier: Contest, raised: Text) {
 }
 
 fn Contest.submit(edit self, submission: Submission) -> Effect {
+  spec is_new = (old self).is_ready_for(:submit(submission))
+  claim succeeds == (old self).accepts(:submit(submission))
+  claim if succeeds {
+    (result == :changed) == is_new and @reflects(:submit(submission))
+  }
+
+  claim if not is_new { identical(self, old self) }
+  claim every id, accepted in old @runs { @runs.get(id) == accepted }
+
   // The run counts on those of its boards that are still open, and on no others.
   claim if succeeds and result == :changed {
     every name, was in old @boards {
@@ -446,6 +455,12 @@ fn enter_on_open_boards(
 }
 
 fn Contest.close(edit self, name: Text) -> Effect {
+  claim every key, _ in @boards { (old @boards).has(key) }
+  claim every key, was in old @boards {
+    @boards.get(key) is some(now)
+      and if key == name { now.is_closed_from(was) } else { identical(now, was) }
+  }
+
   edit named = @boards.get(name) else fail Refusal.unknown_board(name)
   if named.is_closed { return :repeat }
   named.close()
@@ -453,6 +468,14 @@ fn Contest.close(edit self, name: Text) -> Effect {
 }
 
 fn Contest.judge(edit self, run: Text, verdict: Verdict) -> Effect {
+  claim are_alike(@boards, old @boards)
+  claim every name: Text, shown: Standings {
+    if (old self).has_standings(name, shown)
+        and (shown.stage == :final or not (old self).may_affect(:judge(run, verdict), name)) {
+      @has_standings(name, shown)
+    }
+  }
+
   accepted = @runs.get(run) else fail Refusal.unknown_run(run)
   if @verdicts.has(run) { return :repeat }
   @verdicts.record(run, verdict)
@@ -508,6 +531,12 @@ proof fn Contest.standings_survive_verdict(self, earlier: Contest, run: Text, ve
 }
 
 fn Contest.exclude(edit self, id: Text, target: Target) -> Effect {
+  claim if succeeds and result == :changed {
+    @follows_ruling(old self, target)
+  } else {
+    identical(self, old self)
+  }
+
   if @rulings.targets.get(id) is some(earlier) {
     if earlier != target { fail Refusal.ruling_id_taken }
     return :repeat
@@ -523,6 +552,12 @@ fn Contest.exclude(edit self, id: Text, target: Target) -> Effect {
 }
 
 fn Contest.lift(edit self, id: Text) -> Effect {
+  claim if succeeds and result == :changed {
+    @rulings.targets.get(id) is some(target) and @follows_ruling(old self, target)
+  } else {
+    identical(self, old self)
+  }
+
   target = @rulings.targets.get(id) else fail Refusal.unknown_ruling(id)
   if not @rulings.can_lift(id) { return :repeat }
   subject = @subject_of(target)
@@ -582,13 +617,24 @@ spec fn Contest.is_sealed_as(self, sealed: Map<Text, Board>, target: Target) -> 
 }
 
 // A change to the rulings against a target leaves final boards alone, and those that it isn't on.
+spec fn Contest.follows_ruling(self, earlier: Contest, target: Target) -> Bool {
+  earlier.is_sealed_as(@boards, target) and every name: Text, shown: Standings {
+    if earlier.has_standings(name, shown)
+        and (shown.stage == :final or not earlier.is_on(target, name)) {
+      @has_standings(name, shown)
+    }
+  }
+}
+
 proof fn Contest.standings_survive_ruling(self, earlier: Contest, target: Target) {
   require earlier.is_sealed_as(@boards, target), identical(@verdicts, earlier.verdicts)
   require every other: Target {
     other == target or @rulings.against(other) == earlier.rulings.against(other)
   }
 
-  claim every name: Text, shown: Standings {
+  claim @follows_ruling(earlier, target)
+
+  prove every name: Text, shown: Standings {
     if earlier.has_standings(name, shown)
         and (shown.stage == :final or not earlier.is_on(target, name)) {
       @has_standings(name, shown)

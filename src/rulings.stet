@@ -26,12 +26,22 @@ fn Docket.add(edit self, id: Text) {
 
   @ids.push(id)
   @in_force.add(id)
+  proof filter_join(old @ids, [id], other => @in_force.has(other))
+  proof filter_same(old @ids, other => @in_force.has(other), other => (old @in_force).has(other))
 }
 
 fn Docket.lift(edit self, id: Text) {
   claim @ids == old @ids and @standing() == (old self).standing().filter(other => other != id)
 
   @in_force.swap_remove(id)
+  proof filter_twice(@ids, old @in_force, @in_force, id)
+}
+
+proof fn filter_twice(ids: [Text], had: Set<Text>, left: Set<Text>, gone: Text) {
+  require every id: Text { left.has(id) == (had.has(id) and id != gone) }
+  claim ids.filter(id => left.has(id)) == ids.filter(id => had.has(id)).filter(id => id != gone)
+
+  if ids.size > 0 { filter_twice(ids[..ids.size - 1], had, left, gone) }
 }
 
 pub type Rulings {

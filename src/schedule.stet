@@ -81,7 +81,7 @@ pub fn Schedule.make_room(
     @stopping.has(id) == ((old @stopping).has(id) or result.has(id))
   }
 
-  // A run that could still win never loses its check.
+  // Only an excluded run loses its check, and only while another run is waiting.
   claim every id in result { @running.get(id) is some(run) and rulings.exclude(run.value) }
   claim if not result.is_empty() {
     any need in needs { @is_waiting(need, now) }

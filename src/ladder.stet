@@ -70,7 +70,6 @@ pub fn Ladder.first(self, count: Int) -> List<Entry> {
     invariant at <= count and found == entries[..at]
 
     if at == count { break }
-    prove row.value == entries[at]
     found.push(row.value)
   }
 

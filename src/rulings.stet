@@ -27,7 +27,6 @@ fn Docket.add(edit self, id: Text) {
   @ids.push(id)
   @in_force.add(id)
   proof filter_join(old @ids, [id], other => @in_force.has(other))
-  proof filter_same(old @ids, other => @in_force.has(other), other => (old @in_force).has(other))
 }
 
 fn Docket.lift(edit self, id: Text) {

@@ -120,8 +120,11 @@ runs at the top of the boards. Asking about that bot took 0.5 s, since the reply
 A thousand raises took under 0.1 s. But each verdict on a place prints the whole board again, so
 checking 2,000 added places printed 265 MB, and with 100,000 places each update took 0.2 s.
 
-An update of a board looks at each player whose best run ranks above its last prize, and passes over
-their false and struck runs. Send lines without waiting for each reply, and they'll share an update.
+A ruling or a lift costs about the same however many came before it. Submitting a bot's 50,000 runs to
+three boards, closing them and then striking each run took about 0.2 s, and a restart 0.1 s. So did
+banning 50,000 accounts. On a closed board each ruling looks at the prize positions, so with 1,000
+prizes on each board those strikes took 3 s. Send lines without waiting for each reply, and they'll
+share a save and an update.
 
 ## What's proved
 No proof rules out a panic, or running out of memory.
@@ -187,10 +190,13 @@ The JSON's field names and line endings are only tested.
   counts on all of the run's boards.
 - A check only yields a verdict if the checker exited with 0 and printed that word. A crashed check
   records none, and no line of input can give one.
+- To free a helper, the worker only asks to stop a check whose run is excluded at that moment. A check
+  that's stopped gives no verdict, and doesn't count as a crash.
 - A run is announced as `stuck` when its count of crashes reaches five, and at no other time.
 
 These are only tested: that a run is only held back after a crash, and for how long, that a check
-begins at once, and that a run's count of crashes lasts from one check to the next.
+begins at once, and that a run's count of crashes lasts from one check to the next. So is that just as
+many checks are stopped as are needed, and that a request to stop reaches its own check and no other.
 
 **Restarts**
 - Each record in the journal has all the changes since the one before. Replaying it restores exactly
@@ -207,6 +213,9 @@ which is how you hear of one that became final just before a crash.
   built program.
 - Rulings and raises, against a second plain model, in any order with submissions, closes, verdicts,
   asks and restarts. A script times a thousand of each among a million runs, and compares the winners.
+- That a wave of rulings, and a restart after it, take time in proportion to its size. A script tries
+  strikes, bans and lifts in several orders.
+- What becomes of the processes that a checker starts, when it exits or is stopped. Scripts try real ones.
 - The order of checks, retries, time limits, and that the worker ever finishes or gives up.
 - That nothing accepted or final is lost, under simulated kills, power cuts and failing or full disks.
   A script kills the built worker 300 times as it starts its checkers, and restarts it at once.

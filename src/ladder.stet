@@ -46,7 +46,7 @@ pub fn Ladder.has_only(self, runs: Set<Text>) -> Bool {
   true
 }
 
-pub fn Ladder.rows(self) -> sorted.Iter<SortKey, Entry> {
+fn Ladder.rows(self) -> sorted.Iter<SortKey, Entry> {
   claim result.entries().map(row => row.value) == @entries()
 
   @by_rank.iter()
@@ -59,6 +59,7 @@ pub fn Ladder.best(self) -> Entry? {
   @by_rank.first()?.value
 }
 
+// Returns the best `count` entries, or all of them if there are fewer.
 pub fn Ladder.first(self, count: Int) -> List<Entry> {
   proved require count >= 0
   claim result == @entries()[..min(count, @entries().size)]

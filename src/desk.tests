@@ -1,4 +1,6 @@
-import ./lines { ask, ban, close, lift, open, raise, strike, submit, summarize }
+import ./lines {
+  ask, ban, close, lift, open, raise, replies_in, standings_in, strike, submit, summarize,
+}
 import ./referee { Offer, Referee, RulingId }
 import ./story { BoardName, Exchange, Few }
 
@@ -216,11 +218,11 @@ fn Trial.send(edit self, exchange: Exchange) {
 
 fn Trial.compare_report(edit self) {
   report = @desk.take_report()
-  output = summarize(report.text())
-  expect output.filter(line => not line.contains(":")) == @replies
+  output = report.text()
+  expect replies_in(output) == @replies
   @replies = []
   @saved += report.changes
-  @printed += output
+  @printed += standings_in(output)
   for name in BoardName.all {
     expect @printed.last_where(line => line.starts_with(name.name)) == @model.standings(name)
   }

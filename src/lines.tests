@@ -1,4 +1,4 @@
-// Builds the lines that tests send and expect.
+// Builds the lines that tests send, and shortens those that they get back.
 import json { Json }
 
 pub fn open(board: Str, prizes: Int) -> Text {
@@ -37,6 +37,23 @@ pub fn whole_lines(output: Str) -> Str { output[..(output.find_last('\n') else 0
 pub fn summarize(output: Str) -> List<Text> {
   output.lines().map(line => summarize_line(line) catch e { panic("can't read {line}: {e}") })
 }
+
+pub fn standings_in(output: Str) -> List<Text> {
+  output.lines().filter(is_standings).flat_map(summarize)
+}
+
+// This has any `stuck` lines too, so a test that doesn't expect one will notice it.
+pub fn replies_in(output: Str) -> List<Text> {
+  output.lines().filter(line => not is_standings(line)).flat_map(summarize)
+}
+
+fn is_standings(line: Str) -> Bool { line.starts_with(`{"type":"standings",`) }
+
+pub fn stuck_in(output: Str) -> List<Text> {
+  summarize(output).filter(line => line.starts_with("stuck"))
+}
+
+pub fn all_accepted(count: Size) -> List<Text> { List.filled_by(count, at => "accepted {at + 1}") }
 
 data Reply is Json { line: Int, late_for: List<Text> = [] }
 

@@ -6,7 +6,10 @@ import server/scenarios {
   HostProcess, becomes_true, main_host, power_loss, run_command, set_disk_fault, start_command,
   wait,
 }
-import ./lines { ask, ban, close, lift, open, raise, strike, submit, summarize, whole_lines }
+import ./lines {
+  all_accepted, ask, ban, close, lift, open, raise, replies_in, standings_in, strike, stuck_in,
+  submit, summarize, whole_lines,
+}
 import ./watcher { Sightings, Watcher }
 import ./story { BoardName, Exchange, Few, Model, Story }
 
@@ -50,8 +53,6 @@ fn with_tool(scene: fn()) {
 }
 
 const arguments = "--state state --checker replay --timeout 1m"
-
-fn standings_in(output: Str) -> List<Text> { summarize(output).filter(line => line.contains(":")) }
 
 test "standings are published while input arrives and checks go on" with scenarios {
   with_tool(() => {
@@ -171,10 +172,6 @@ test "while the input is open, a stuck run is tried until the checker works" wit
     process.type_text(open("daily", 1) + submit("a", "Lan", 9, "daily", script) + close("daily"))
     expect becomes_true(10m, () => standings_in(process.stdout()).has("daily final: a"))
   })
-}
-
-fn stuck_in(output: Str) -> List<Text> {
-  summarize(output).filter(line => line.starts_with("stuck"))
 }
 
 test "a run is announced as stuck once, on its fifth crash since the worker started"
@@ -344,8 +341,6 @@ fn output_for(requests: [Text]) -> List<Text> {
   expect result.exit_code == 0
   summarize(result.stdout)
 }
-
-fn all_accepted(count: Size) -> List<Text> { List.filled_by(count, at => "accepted {at + 1}") }
 
 test "a ban spares a cheat's checks, and a lift doesn't reopen the board" with scenarios {
   with_tool(() => {
@@ -834,7 +829,7 @@ fn Sender.standings(self) -> List<Text> {
 
 // Checks the replies so far, and returns the lines that have yet to get one.
 fn Sender.unanswered(self) -> List<Exchange> {
-  replies = summarize(whole_lines(@process.stdout())).filter(line => not line.contains(":"))
+  replies = replies_in(whole_lines(@process.stdout()))
   for at, reply in replies { expect reply.replace(" {at + 1}", "") == @sent[at].reply }
   copy @sent[replies.size..]
 }

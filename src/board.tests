@@ -76,9 +76,9 @@ test "an open board isn't final, and a closed one without runs is" {
   expect board.standings(Verdicts.new(), Rulings.new()) == Standings { stage: :final, places: [] }
 }
 
-// The ranges are narrow so that players repeat and scores tie.
-type Few = Int where 1 <= it <= 4
-data Attempt { player: Few, score: Few, is_genuine: Bool }
+// The range is narrow so that players repeat and scores tie.
+type UpToFour = Int where 1 <= it <= 4
+data Attempt { player: UpToFour, score: UpToFour, is_genuine: Bool }
 
 // The spec's winners: check every run, and keep each player's first in order of score.
 fn winners_if_all_were_checked(prizes: Int, attempts: [Attempt]) -> List<Int> {
@@ -95,7 +95,7 @@ fn winners_if_all_were_checked(prizes: Int, attempts: [Attempt]) -> List<Int> {
 }
 
 test "checking only the leaders, in any order, finds the true winners" (
-  prizes: Few,
+  prizes: UpToFour,
   attempts: List<Attempt>,
 ) {
   names: [Str] = ["Lan", "Minh", "An", "Hoa"]

@@ -1,5 +1,5 @@
-// The ranges are narrow so that players repeat and scores tie.
-type Few = Int where 1 <= it <= 3
+import ./testing/world { Few }
+
 type Number = Int where 0 <= it < 6
 
 // `flip` adds a run, or removes it if it's there.

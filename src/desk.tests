@@ -1,8 +1,8 @@
-import ./lines {
-  ask, ban, close, lift, open, raise, replies_in, standings_in, strike, submit, summarize,
+import ./testing/lines {
+  Exchange, ask, ban, close, lift, open, raise, replies_in, standings_in, strike, submit, summarize,
 }
-import ./referee { Offer, Referee, RulingId }
-import ./story { BoardName, Exchange, Few }
+import ./testing/rulings_model { Offer, RulingId, RulingsModel }
+import ./testing/world { BoardName, Few }
 
 fn Desk.report_after(edit self, input: Str) -> List<Text> {
   for line in input.lines() { @receive_line(line) }
@@ -204,7 +204,7 @@ type Steps = List<Step> where it.size <= 60
 // A desk and the model, side by side.
 type Trial {
   desk: Desk = Desk.new(Contest.new()),
-  model: Referee = Referee.new(),
+  model: RulingsModel = RulingsModel.new(),
   replies: List<Text> = [],  // what the next report should have
   saved: List<Change> = [],
   printed: List<Text> = [],

@@ -6,12 +6,14 @@ import server/scenarios {
   HostProcess, becomes_true, main_host, power_loss, run_command, set_disk_fault, start_command,
   wait,
 }
-import ./lines {
-  all_accepted, ask, ban, close, lift, open, raise, replies_in, standings_in, strike, stuck_in,
-  submit, summarize, whole_lines,
+import ./testing/lines {
+  Exchange, all_accepted, ask, ban, close, lift, open, raise, replies_in, standings_in, strike,
+  stuck_in, submit, summarize, whole_lines,
 }
-import ./watcher { Sightings, Watcher }
-import ./story { BoardName, Exchange, Few, Model, Story }
+import ./testing/watcher { Sightings, Watcher }
+import ./testing/story { Story }
+import ./testing/winners_model { WinnersModel }
+import ./testing/world { BoardName, Few }
 
 shared port Replays = ReplayLog { begin, end, runs, most_at_once }
 
@@ -841,7 +843,7 @@ fn Sender.restart(edit self) {
 }
 
 // Once the checks are done, each line has its reply and each board shows its true leaders.
-fn Sender.expect_settled(self, model: Model) {
+fn Sender.expect_settled(self, model: WinnersModel) {
   expect @unanswered().is_empty()
   printed = standings_in(@process.stdout())
   for name in BoardName.all {
@@ -856,7 +858,7 @@ test "the winners are the same as if every run had been checked" (
 ) with scenarios {
   with_tool(() => {
     set_disk_fault(:slow(4ms))  // This gives a crash time to come in the middle of a save.
-    var model = Model.new(), sender = Sender.new("{arguments} --helpers {helpers}")
+    var model = WinnersModel.new(), sender = Sender.new("{arguments} --helpers {helpers}")
     for at, name in BoardName.all { sender.send(model.open(name, prizes[at])) }
     for turn in story {
       for attempt in turn.attempts { sender.send(model.submit(attempt)) }

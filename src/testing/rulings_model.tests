@@ -1,7 +1,7 @@
 // A plain model of rulings and raises, which shares no code with the worker. After every step, it
 // ranks each board from scratch, and notes the winners of any that has become final.
-import ./lines
-import ./story { BoardName, Exchange, Few }
+import ./lines { Exchange }
+import ./world { BoardName, Few }
 
 // Ids are few, so that rulings repeat, clash and get lifted.
 pub type RulingId = Int where 1 <= it <= 4
@@ -20,22 +20,22 @@ data Table {
 
 fn Table.prizes(self) -> Int { @totals[@totals.size - 1] }
 
-pub type Referee {
+pub type RulingsModel {
   boards: Map<BoardName, Table> = Map(),
   pub readonly runs: List<Offer> = [],
   checked: Set<Int> = Set(),
   rulings: Map<Text, Ruling> = Map(),
 }
 
-pub fn Referee.new() -> Referee { Referee {} }
+pub fn RulingsModel.new() -> RulingsModel { RulingsModel {} }
 
 // `name` is a player's or a run's, which are never alike here.
-fn Referee.in_force(self, name: Str) -> Text {
+fn RulingsModel.in_force(self, name: Str) -> Text {
   ids = @rulings.keys().filter(id => @rulings[id].is_in_force and @rulings[id].name == name)
   ids.join(" ")
 }
 
-fn Referee.rank(self, board: Table, counts: fn(Int) -> Bool) -> List<Int> {
+fn RulingsModel.rank(self, board: Table, counts: fn(Int) -> Bool) -> List<Int> {
   var places = List<Int>(), players = Set<Int>()
   for score in reverse 1..4 {
     for run in board.runs {
@@ -51,12 +51,12 @@ fn Referee.rank(self, board: Table, counts: fn(Int) -> Bool) -> List<Int> {
   places
 }
 
-fn Referee.leaders(self, board: Table) -> List<Int> {
+fn RulingsModel.leaders(self, board: Table) -> List<Int> {
   board.winners else @rank(board, run => @runs[run].is_genuine or not @checked.has(run))
 }
 
 // The winners are those that checking every run would give.
-pub fn Referee.note_final_boards(edit self) {
+pub fn RulingsModel.note_final_boards(edit self) {
   for name in @boards.keys() {
     board = @boards[name]
     if board.winners is none and board.is_closed and @leaders(board).all(run => @checked.has(run)) {
@@ -65,7 +65,7 @@ pub fn Referee.note_final_boards(edit self) {
   }
 }
 
-pub fn Referee.standings(self, name: BoardName) -> Text {
+pub fn RulingsModel.standings(self, name: BoardName) -> Text {
   board = @boards[name]
   stage = if board.winners is not none {
     "final"
@@ -79,13 +79,13 @@ pub fn Referee.standings(self, name: BoardName) -> Text {
   "{name.name} {stage}:{places.join("")}"
 }
 
-pub fn Referee.open(edit self, name: BoardName, prizes: Int) -> Exchange {
+pub fn RulingsModel.open(edit self, name: BoardName, prizes: Int) -> Exchange {
   totals = @boards.get_or_insert(name, Table { totals: [prizes] }).totals
   reply = if totals.has(prizes) { "accepted" } else { "refused" }
   Exchange { line: lines.open(name.name, prizes), reply }
 }
 
-pub fn Referee.raise(edit self, name: BoardName, prizes: Int) -> Exchange {
+pub fn RulingsModel.raise(edit self, name: BoardName, prizes: Int) -> Exchange {
   line = lines.raise(name.name, prizes)
   board = @boards[name]
   if board.totals.has(prizes) { return Exchange { line, reply: "accepted" } }
@@ -98,18 +98,18 @@ pub fn Referee.raise(edit self, name: BoardName, prizes: Int) -> Exchange {
 }
 
 // The board is final, and has more players whose runs may be genuine than it has winners.
-fn Referee.could_gain_a_winner(self, board: Table) -> Bool {
+fn RulingsModel.could_gain_a_winner(self, board: Table) -> Bool {
   winners = board.winners else return false
   standing = board.runs.filter(run => @runs[run].is_genuine or not @checked.has(run))
   Set.of(standing.map(run => @runs[run].player)).size > winners.size
 }
 
-pub fn Referee.close(edit self, name: BoardName) -> Exchange {
+pub fn RulingsModel.close(edit self, name: BoardName) -> Exchange {
   @boards[name].is_closed = true
   Exchange { line: lines.close(name.name), reply: "accepted" }
 }
 
-pub fn Referee.submit(edit self, offer: Offer) -> Exchange {
+pub fn RulingsModel.submit(edit self, offer: Offer) -> Exchange {
   named = BoardName.all.filter(name => name != offer.skips)
   line = lines.submit(
     "r{@runs.size}",
@@ -132,17 +132,17 @@ fn accepted_late_for(boards: [BoardName]) -> Text {
   "accepted" + boards.map(name => " late for {name.name}").join("")
 }
 
-pub fn Referee.check(edit self, run: Int) { @checked.add(run) }
+pub fn RulingsModel.check(edit self, run: Int) { @checked.add(run) }
 
-pub fn Referee.ban(edit self, id: RulingId, player: Few) -> Exchange {
+pub fn RulingsModel.ban(edit self, id: RulingId, player: Few) -> Exchange {
   @rule("c{id}", Ruling { line: lines.ban("c{id}", "p{player}"), name: "p{player}" }, true)
 }
 
-pub fn Referee.strike(edit self, id: RulingId, run: Int) -> Exchange {
+pub fn RulingsModel.strike(edit self, id: RulingId, run: Int) -> Exchange {
   @rule("c{id}", Ruling { line: lines.strike("c{id}", "r{run}"), name: "r{run}" }, run < @runs.size)
 }
 
-fn Referee.rule(edit self, id: Text, ruling: Ruling, has_target: Bool) -> Exchange {
+fn RulingsModel.rule(edit self, id: Text, ruling: Ruling, has_target: Bool) -> Exchange {
   if not has_target or @rulings.get_or_insert(id, ruling).name != ruling.name {
     return Exchange { line: ruling.line, reply: "refused" }
   }
@@ -155,14 +155,14 @@ fn Referee.rule(edit self, id: Text, ruling: Ruling, has_target: Bool) -> Exchan
   Exchange { line: ruling.line, reply: accepted_late_for(won) }
 }
 
-pub fn Referee.lift(edit self, id: RulingId) -> Exchange {
+pub fn RulingsModel.lift(edit self, id: RulingId) -> Exchange {
   line = lines.lift("c{id}")
   edit ruling = @rulings.get("c{id}") else return Exchange { line, reply: "refused" }
   ruling.is_in_force = false
   Exchange { line, reply: "accepted" }
 }
 
-pub fn Referee.ask(self, player: Few) -> Exchange {
+pub fn RulingsModel.ask(self, player: Few) -> Exchange {
   var reply = "player p{player} [{@in_force("p{player}")}]"
   for run, offer in @runs {
     if offer.player != player { continue }

@@ -1,6 +1,9 @@
 // Builds the lines that tests send, and shortens those that they get back.
 import json { Json }
 
+// A line, and the reply that it should get, without the line number.
+pub data Exchange { line: Text, reply: Text }
+
 pub fn open(board: Str, prizes: Int) -> Text {
   "\{\"type\":\"open\",\"board\":\"{board}\",\"prizes\":{prizes}}\n"
 }

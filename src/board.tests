@@ -2,78 +2,82 @@ import sim
 import ./verdicts { Verdict }
 
 // Each run is a player and a score. Its id is "r" and its position in the list.
-fn board_of(prizes: Prizes, runs: [(Str, Int)]) -> Board {
+fn entries_of(runs: [(Str, Int)]) -> List<Entry> {
+  List.filled_by(runs.size, number => {
+    (player, score) = runs[number]
+    Entry { number, run: Frozen.of(Run { id: "r{number}", player, score, replay: "" }) }
+  })
+}
+
+// A board with no rulings, and the verdicts on its runs.
+type Trial { board: Board, entries: List<Entry>, verdicts: Verdicts = Verdicts.new() }
+
+fn Trial.new(prizes: Prizes, runs: [(Str, Int)]) -> Trial {
   var board = Board.new(prizes)
-  for number, (player, score) in runs {
-    run = Run { id: "r{number}", player, score, replay: "" }
-    board.enter(Entry { number, run: Frozen.of(run) }, Verdicts.new(), Rulings.new())
-  }
-
-  board
+  entries = entries_of(runs)
+  for entry in entries { board.enter(entry, Verdicts.new(), Rulings.new()) }
+  Trial { board, entries }
 }
 
-fn ids_of(entries: [Entry]) -> Text { entries.map(entry => entry.run.id).join(" ") }
-
-fn Board.judge(edit self, edit verdicts: Verdicts, run: Text, verdict: Verdict) {
-  entry = @leaders(Int.max_value(), verdicts, Rulings.new())
-      .first_where(entry => entry.run.id == run)
-    else panic("only a player's best run is judged")
-  verdicts.record(run, verdict)
-  @review(:run(entry), verdicts, Rulings.new())
+fn Trial.judge(edit self, number: Int, verdict: Verdict) {
+  entry = @entries[number]
+  @verdicts.record(entry.run.id, verdict)
+  @board.review(:run(entry), @verdicts, Rulings.new())
 }
 
-fn leaders_without(take board: Board, refuted: [Text]) -> Text {
-  var verdicts = Verdicts.new()
-  for run in refuted { board.judge(edit verdicts, run, :invalid) }
-  ids_of(board.leaders(board.prizes, verdicts, Rulings.new()))
+fn Trial.standings(self) -> Standings { @board.standings(@verdicts, Rulings.new()) }
+
+fn Trial.leaders_without(self, refuted: [Int]) -> Text {
+  var trial = copy self
+  for number in refuted { trial.judge(number, :invalid) }
+  trial.standings().places.map(place => place.entry.run.id).join(" ")
 }
 
 test "the highest scores lead, and a tie goes to the earlier submission" {
-  board = board_of(3, [("Lan", 5), ("Minh", 9), ("An", 5), ("Hoa", 5)])
-  expect leaders_without(board, []) == "r1 r0 r2"
+  trial = Trial.new(3, [("Lan", 5), ("Minh", 9), ("An", 5), ("Hoa", 5)])
+  expect trial.leaders_without([]) == "r1 r0 r2"
 }
 
 test "a player appears once, with the earliest of their best runs" {
-  board = board_of(3, [("Lan", 7), ("Lan", 9), ("Lan", 9), ("Minh", 1)])
-  expect leaders_without(board, []) == "r1 r3"
+  trial = Trial.new(3, [("Lan", 7), ("Lan", 9), ("Lan", 9), ("Minh", 1)])
+  expect trial.leaders_without([]) == "r1 r3"
 }
 
 test "a false run gives way to its player's next one, or to another player" {
-  board = board_of(2, [("Lan", 9), ("Lan", 7), ("Lan", 1), ("Minh", 8), ("An", 6)])
-  expect leaders_without(board, ["r0"]) == "r3 r1"
-  expect leaders_without(board, ["r0", "r1"]) == "r3 r4"
-  expect leaders_without(board, ["r0", "r1", "r2", "r3", "r4"]) == ""
+  trial = Trial.new(2, [("Lan", 9), ("Lan", 7), ("Lan", 1), ("Minh", 8), ("An", 6)])
+  expect trial.leaders_without([0]) == "r3 r1"
+  expect trial.leaders_without([0, 1]) == "r3 r4"
+  expect trial.leaders_without([0, 1, 2, 3, 4]) == ""
 }
 
 test "fallbacks are ranked among themselves, and against other players' best runs" {
-  board = board_of(3, [("Lan", 2), ("Lan", 9), ("Minh", 8), ("Minh", 4), ("An", 4), ("Hoa", 2)])
-  expect leaders_without(board, ["r1", "r2"]) == "r3 r4 r0"
+  trial = Trial.new(3, [("Lan", 2), ("Lan", 9), ("Minh", 8), ("Minh", 4), ("An", 4), ("Hoa", 2)])
+  expect trial.leaders_without([1, 2]) == "r3 r4 r0"
 }
 
 test "scores at the ends of the range keep their order" {
-  board = board_of(3, [("Lan", Int.min_value()), ("Minh", Int.max_value()), ("An", 0)])
-  expect leaders_without(board, []) == "r1 r2 r0"
+  trial = Trial.new(3, [("Lan", Int.min_value()), ("Minh", Int.max_value()), ("An", 0)])
+  expect trial.leaders_without([]) == "r1 r2 r0"
 }
 
 test "a board is final once it's closed and its leaders are verified" {
-  var board = board_of(2, [("Lan", 9), ("Minh", 8), ("An", 7), ("Hoa", 6)])
-  var verdicts = Verdicts.new()
-  board.judge(edit verdicts, "r0", :valid)
-  expect board.standings(verdicts, Rulings.new()).stage == :open
+  var trial = Trial.new(2, [("Lan", 9), ("Minh", 8), ("An", 7), ("Hoa", 6)])
+  trial.judge(0, :valid)
+  expect trial.standings().stage == :open
 
-  board.close()
-  board.judge(edit verdicts, "r1", :invalid)
-  expect board.standings(verdicts, Rulings.new()).stage == :closed
+  trial.board.close()
+  trial.judge(1, :invalid)
+  expect trial.standings().stage == :closed
 
-  board.judge(edit verdicts, "r2", :valid)
-  expect board.standings(verdicts, Rulings.new()).stage == :final  // Hoa's run was never checked.
+  trial.judge(2, :valid)
+  expect trial.standings().stage == :final  // Hoa's run was never checked.
 }
 
 test "an open board isn't final, and a closed one without runs is" {
-  var board = board_of(1, [])
-  expect board.standings(Verdicts.new(), Rulings.new()).stage == :open
-  board.close()
-  expect board.standings(Verdicts.new(), Rulings.new()) == Standings { stage: :final, places: [] }
+  var trial = Trial.new(1, [])
+  expect trial.standings().stage == :open
+  trial.board.close()
+  expect trial.standings() == Standings { stage: :final, places: [] }
 }
 
 // The range is narrow so that players repeat and scores tie.
@@ -99,22 +103,16 @@ test "checking only the leaders, in any order, finds the true winners" (
   attempts: List<Attempt>,
 ) {
   names: [Str] = ["Lan", "Minh", "An", "Hoa"]
-  var board =
-    board_of(prizes, attempts.map(attempt => (names[attempt.player - 1], Int(attempt.score))))
-  var verdicts = Verdicts.new()
-  board.close()
-  while board.standings(verdicts, Rulings.new()).stage is not :final {
-    unchecked =
-      board.standings(verdicts, Rulings.new()).places.filter(place => not place.is_verified)
-    entry = unchecked[Sim.below(unchecked.size)].entry
-    board.judge(
-      edit verdicts,
-      entry.run.id,
-      if attempts[entry.number].is_genuine { :valid } else { :invalid },
-    )
+  runs = attempts.map(attempt => (names[attempt.player - 1], Int(attempt.score)))
+  var trial = Trial.new(prizes, runs)
+  trial.board.close()
+  while trial.standings().stage is not :final {
+    unchecked = trial.standings().places.filter(place => not place.is_verified)
+    number = unchecked[Sim.below(unchecked.size)].entry.number
+    trial.judge(number, if attempts[number].is_genuine { :valid } else { :invalid })
   }
 
-  winners = board.standings(verdicts, Rulings.new()).places.map(place => place.entry.number)
+  winners = trial.standings().places.map(place => place.entry.number)
   expect winners == winners_if_all_were_checked(prizes, attempts)
-  expect verdicts.verified.size == winners.size  // No other genuine run took up a check.
+  expect trial.verdicts.verified.size == winners.size  // No other genuine run took up a check.
 }

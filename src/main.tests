@@ -1,54 +1,19 @@
 // These tests run the real main on a simulated machine, with a fake checker.
-import io
-import json
-import tasks
 import server/scenarios {
-  HostProcess, becomes_true, main_host, power_loss, run_command, set_disk_fault, start_command,
-  wait,
+  becomes_true, main_host, power_loss, run_command, set_disk_fault, start_command, wait,
 }
+import ./testing/fake_checker { ReplayLog, Replays, replay }
 import ./testing/lines {
-  Exchange, all_accepted, ask, ban, close, lift, open, raise, replies_in, standings_in, strike,
-  stuck_in, submit, summarize, whole_lines,
+  all_accepted, ask, ban, close, lift, open, raise, standings_in, strike, stuck_in, submit,
+  summarize, whole_lines,
 }
 import ./testing/watcher { Sightings, Watcher }
+import ./testing/sender { Sender }
 import ./testing/story { Story }
 import ./testing/winners_model { WinnersModel }
 import ./testing/world { BoardName, Few }
 
-shared port Replays = ReplayLog { begin, end, runs, most_at_once }
-
-type ReplayLog { started: List<Text> = [], running: Int = 0, peak: Int = 0 }
-
-// Returns how many times the run was tried before.
-fn ReplayLog.begin(edit self, run: Text) -> Int {
-  @started.push(run)
-  @running += 1
-  @peak = max(@peak, @running)
-  @started.count(other => other == run) - 1
-}
-
-fn ReplayLog.end(edit self) { @running -= 1 }
-fn ReplayLog.runs(self) -> Text { @started.join(" ") }
-fn ReplayLog.most_at_once(self) -> Int { @peak }
-
-with Replays = ReplayLog {}, Watcher = Sightings.new()
-
-// A run's replay has a word for what the checker does on each try, and the last word repeats.
-fn replay() -> u8 {
-  question = json.parse(io.read_stdin())
-  run = question.at("run").text()
-  tries = Replays.begin(run)
-  watcher.note_check(run)
-  script = question.at("replay").text()
-  action = script.words().get(tries) else script.words().last() else panic("a replay has a word")
-  _ = tasks.sleep(if action == "hang" { 24h } else { 10s })
-  Replays.end()
-  watcher.look()
-
-  // It says "invalid" as it crashes, which is the worst that it could do.
-  io.write_stdout(if action == "genuine" { "valid\n" } else { "invalid\n" })
-  if action == "genuine" or action == "false" { 0 } else { 1 }
-}
+with Replays = ReplayLog.new(), Watcher = Sightings.new()
 
 fn with_tool(scene: fn()) {
   scenarios.run(main, autostart: false, other_programs: _ => replay() catch _ { 1 }, scene)
@@ -665,6 +630,17 @@ test "after a power cut, the worker goes on where it was" with scenarios {
   })
 }
 
+// Sends the lines to a worker while things fail, and then cuts the power. Returns what the sender
+// heard, and the lines that it has to send again.
+fn send_through_faults(requests: [Text]) -> (List<Text>, List<Text>) {
+  result = simulate(() => run_command(arguments, input: requests.join("")))
+  power_loss()
+
+  heard = summarize(whole_lines(result.stdout))
+  accepted = heard.count(line => line.starts_with("accepted"))
+  (heard, copy requests[accepted..])
+}
+
 test "whatever fails, no accepted run is lost and the winners are the same" with scenarios {
   requests = [
     open("daily", 2),
@@ -676,13 +652,8 @@ test "whatever fails, no accepted run is lost and the winners are the same" with
   ]
 
   with_tool(() => {
-    first = simulate(() => run_command(arguments, input: requests.join("")))
-    power_loss()
-
-    // The sender sends again what wasn't accepted.
-    heard = summarize(whole_lines(first.stdout))
-    accepted = heard.count(line => line.starts_with("accepted"))
-    second = run_command(arguments, input: requests[accepted..].join(""))
+    (heard, unanswered) = send_through_faults(requests)
+    second = run_command(arguments, input: unanswered.join(""))
     expect second.exit_code == 0 and standings_in(second.stdout).last() == "daily final: b c"
     expect heard.all(line => not line.contains("final") or line == "daily final: b c")
 
@@ -703,11 +674,8 @@ test "whatever fails, no accepted ruling is lost and a final board keeps its win
 
   with_tool(() => {
     _ = output_for([open("daily", 1), submit("a", "Lan", 5, "daily")])
-    first = simulate(() => run_command(arguments, input: requests.join("")))
-    power_loss()
-
-    accepted = summarize(whole_lines(first.stdout)).count(line => line.starts_with("accepted"))
-    _ = output_for(requests[accepted..])
+    (_, unanswered) = send_through_faults(requests)
+    _ = output_for(unanswered)
     expect output_for([ask("Bot"), ask("Lan")])
       == ["daily final: a", "player 1 Bot [], b 9 unchecked []", "player 2 Lan [], a 5 valid [c2]"]
     expect Replays.runs() == "a"
@@ -726,12 +694,8 @@ test "whatever fails, no accepted raise is lost and the added prizes are checked
       submit("d", "An", 6, "daily"),
       submit("e", "Đức", 5, "daily"),
     ])
-    first = simulate(() => run_command(arguments, input: requests.join("")))
-    power_loss()
-
-    heard = summarize(whole_lines(first.stdout))
-    accepted = heard.count(line => line.starts_with("accepted"))
-    expect output_for(requests[accepted..]).last() == "daily final: a c d"
+    (heard, unanswered) = send_through_faults(requests)
+    expect output_for(unanswered).last() == "daily final: a c d"
     expect heard.all(line => not line.contains("final") or line == "daily final: a c d")
     expect output_for([open("daily", 1), open("daily", 2), open("daily", 3)])
       == ["daily final: a c d"] + all_accepted(3)
@@ -803,52 +767,6 @@ test "a worker starts even if the last one lets go of the folder a moment late" 
     expect second.wait_for_exit(1m) == 0
     expect summarize(second.stdout()) == ["daily open:", "accepted 1", "daily final:"]
   })
-}
-
-// The game's server. After a crash it does as README.md says, and sends again what got no reply.
-type Sender {
-  command: Text,
-  process: HostProcess,
-  sent: List<Exchange> = [],           // what this process has been sent
-  earlier_standings: List<Text> = [],  // what the processes before it printed
-}
-
-fn Sender.new(command: Text) -> Sender {
-  process = start_command(command)
-  Watcher.follow(process)
-  Sender { command, process }
-}
-
-fn Sender.send(edit self, exchange: Exchange) {
-  watcher.look()
-  @process.type_text(exchange.line)
-  @sent.push(exchange)
-}
-
-fn Sender.standings(self) -> List<Text> {
-  @earlier_standings + standings_in(whole_lines(@process.stdout()))
-}
-
-// Checks the replies so far, and returns the lines that have yet to get one.
-fn Sender.unanswered(self) -> List<Exchange> {
-  replies = replies_in(whole_lines(@process.stdout()))
-  for at, reply in replies { expect reply.replace(" {at + 1}", "") == @sent[at].reply }
-  copy @sent[replies.size..]
-}
-
-fn Sender.restart(edit self) {
-  unanswered = @unanswered()
-  self = Sender { ..Sender.new(@command), earlier_standings: @standings() }
-  for exchange in unanswered { @send(exchange) }
-}
-
-// Once the checks are done, each line has its reply and each board shows its true leaders.
-fn Sender.expect_settled(self, model: WinnersModel) {
-  expect @unanswered().is_empty()
-  printed = standings_in(@process.stdout())
-  for name in BoardName.all {
-    expect printed.last_where(line => line.starts_with(name.name)) == model.standings(name)
-  }
 }
 
 test "the winners are the same as if every run had been checked" (

@@ -2,7 +2,7 @@
 // the same, with a file for each subject.
 import server/scenarios { becomes_true, run_command, start_command, wait }
 import ./testing/fake_checker { ReplayLog, Replays, replay }
-import ./testing/lines { close, open, standings_in, submit, summarize }
+import ./testing/lines { all_accepted, close, open, standings_in, submit, summarize }
 import ./testing/watcher { Sightings, Watcher }
 
 with Replays = ReplayLog.new(), Watcher = Sightings.new()
@@ -72,11 +72,90 @@ test "all the helpers work at once, and no more" with scenarios {
   })
 }
 
+test "a wrong line is refused with its reason, and takes no run's id" with scenarios {
+  requests = [
+    open("daily", 1),
+    submit("r1", "Lan", 24, "daily"),
+    "\n",
+    submit("r1", "Lan", 25, "daily"),
+    submit("r2", "Minh", 99, "daily dialy"),
+    submit("r2", "Minh", 99, ""),
+    submit("r2", "Hoa", 24, "daily").replace(`{`, `{"region":"Huế",`),
+    close("dialy"),
+    close("daily"),
+  ]
+
+  with_tool(() => {
+    result = run_command("{arguments} --helpers 1", input: requests.join(""))
+    expect result.exit_code == 0
+      and result.stdout.lines() == [
+        `{"type":"accepted","line":1}`,
+        `{"type":"accepted","line":2}`,
+        `{"type":"refused","line":4,"reason":"a different submission has this run's id"}`,
+        `{"type":"refused","line":5,"reason":"there's no board named dialy"}`,
+        `{"type":"refused","line":6,"reason":"the run names no board that's still open"}`,
+        `{"type":"accepted","line":7}`,
+        `{"type":"refused","line":8,"reason":"there's no board named dialy"}`,
+        `{"type":"accepted","line":9}`,
+        `{"type":"standings","board":"daily","stage":"closed","places":[`
+          + `{"player":"Lan","score":24,"run":"r1","verified":false}]}`,
+        `{"type":"standings","board":"daily","stage":"final","places":[`
+          + `{"player":"Lan","score":24,"run":"r1","verified":true}]}`,
+      ]
+  })
+}
+
+test "any score can win, and a board whose only run is false has no winner" with scenarios {
+  with_tool(() => {
+    expect output_for([
+      open("daily", 4),
+      open("weekly", 1),
+      submit("r1", "Lan", Int.min_value(), "daily"),
+      submit("r2", "Minh", Int.max_value(), "daily"),
+      submit("r3", "Hoa", -1, "daily"),
+      submit("r4", "An", 0, "daily"),
+      submit("r5", "Bot", 7, "weekly", "false"),
+      close("daily"),
+      close("weekly"),
+    ])
+      == all_accepted(9) + [
+        "daily closed: r2? r4? r3? r1?",
+        "weekly closed: r5?",
+        "daily closed: r2 r4? r3? r1?",
+        "daily closed: r2 r4 r3? r1?",
+        "daily closed: r2 r4 r3 r1?",
+        "daily final: r2 r4 r3 r1",
+        "weekly final:",
+      ]
+  })
+}
+
+test "a closed board's leader is checked before an open board's" with scenarios {
+  with_tool(() => {
+    expect output_for([
+      open("weekly", 1),
+      open("daily", 1),
+      submit("r1", "Lan", 50, "weekly"),
+      submit("r2", "Hoa", 10, "daily"),
+      close("daily"),
+    ])
+      == all_accepted(5)
+        + ["weekly open: r1?", "daily closed: r2?", "daily final: r2", "weekly open: r1"]
+  })
+}
+
 test "a wrong command line exits with 2" with scenarios {
   with_tool(() => {
     expect run_command(
       each("", "{arguments} --helpers 0", "--state state --checker replay --timeout 0s")
     ).exit_code == 2
+  })
+}
+
+test "a worker without helpers is refused by the option's name" with scenarios {
+  with_tool(() => {
+    result = run_command("{arguments} --helpers 0")
+    expect result.exit_code == 2 and result.stdout == "" and result.stderr.contains("--helpers")
   })
 }
 

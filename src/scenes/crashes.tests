@@ -16,6 +16,7 @@ test "a run keeps its place through crashes and hangs" with scenarios {
     result = run_command(arguments, input: input)
     expect standings_in(result.stdout) == ["daily closed: a?", "daily final: a"]
     expect result.exit_code == 0 and Replays.runs() == "a a a a"
+    expect result.stderr.count("no verdict on run a") == 3
   })
 }
 

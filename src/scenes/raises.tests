@@ -128,3 +128,47 @@ test "a board's totals last through a restart" with scenarios {
       == ["weekly final: r1 r2 r3", "accepted 1", "refused 2"]
   })
 }
+
+test "a final board only takes a higher total if its other runs are false" with scenarios {
+  with_tool(() => {
+    expect output_for([
+      open("daily", 1),
+      open("weekly", 1),
+      open("Huế", 1),
+      submit("r1", "Lan", 30, "daily weekly Huế"),
+      submit("r2", "Hoa", 20, "daily"),
+      submit("r3", "Minh", 99, "weekly", "false"),
+      submit("r4", "Bot", 99, "Huế"),
+      ban("c1", "Bot"),
+      close("daily"),
+      close("weekly"),
+      close("Huế"),
+    ])
+      == all_accepted(11) + [
+        "daily closed: r1?",
+        "weekly closed: r3?",
+        "Huế closed: r1?",
+        "daily final: r1",
+        "Huế final: r1",
+        "weekly final: r1",
+      ]
+
+    requests = [
+      raise("daily", 2),
+      raise("weekly", 1200),
+      raise("weekly", 3),
+      raise("Huế", 2),
+      raise("daily", 1),
+    ]
+    result = run_command(arguments, input: requests.join(""))
+    expect result.exit_code == 0
+    expect summarize(result.stdout)[..3] == ["daily final: r1", "weekly final: r1", "Huế final: r1"]
+    expect result.stdout.lines()[3..] == [
+      `{"type":"refused","line":1,"reason":"the board is final, so it can't have more winners"}`,
+      `{"type":"accepted","line":2}`,
+      `{"type":"refused","line":3,"reason":"the board already has 1,200 prizes"}`,
+      `{"type":"refused","line":4,"reason":"the board is final, so it can't have more winners"}`,
+      `{"type":"accepted","line":5}`,
+    ]
+  })
+}

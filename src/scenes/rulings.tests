@@ -169,3 +169,18 @@ test "wrong rulings are refused, and a lifted one stays lifted" with scenarios {
       ]
   })
 }
+
+test "a ban that empties a closed board is for good there, even if the next line lifts it"
+    with scenarios {
+  with_tool(() => {
+    expect output_for([
+      open("daily", 1),
+      open("weekly", 1),
+      submit("r1", "Lan", 30, "daily weekly"),
+      close("daily"),
+      ban("c1", "Lan"),
+      lift("c1"),
+      close("weekly"),
+    ]) == all_accepted(7) + ["daily final:", "weekly closed: r1?", "weekly final: r1"]
+  })
+}

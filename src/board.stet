@@ -174,7 +174,7 @@ pub spec fn Standings.extends(self, earlier: Standings) -> Bool {
 
 // The entries that no ruling excludes.
 pub spec fn Board.eligible(self, rulings: Rulings) -> [Entry] {
-  @entries().filter(entry => not rulings.exclude(entry.run.value))
+  @entries().filter(entry => not rulings.excludes(entry.run.value))
 }
 
 spec fn Board.has_places(self, verdicts: Verdicts, rulings: Rulings, places: [Entry]) -> Bool {
@@ -451,7 +451,7 @@ pub proof fn Board.standings_ignore_other_rulings(
 ) {
   require @has_standings(verdicts, earlier, shown)
   require every entry in @entries() {
-    later.exclude(entry.run.value) == earlier.exclude(entry.run.value)
+    later.excludes(entry.run.value) == earlier.excludes(entry.run.value)
   }
 
   claim @has_standings(verdicts, later, shown)

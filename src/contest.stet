@@ -239,7 +239,7 @@ pub fn Contest.apply(edit self, change: Change) -> Effect {
     :submit(submission) => @submit(submission)
     :close(name) => @close(name)
     :judge(run, verdict) => @judge(run, verdict)
-    :exclude(id, target) => @exclude(id, target)
+    :exclude(id, target) => @make_ruling(id, target)
     :lift(id) => @lift(id)
     :raise(name, prizes) => @raise(name, prizes)
   }
@@ -530,7 +530,7 @@ proof fn Contest.standings_survive_verdict(self, earlier: Contest, run: Text, ve
   }
 }
 
-fn Contest.exclude(edit self, id: Text, target: Target) -> Effect {
+fn Contest.make_ruling(edit self, id: Text, target: Target) -> Effect {
   claim if succeeds and result == :changed {
     @follows_ruling(old self, target)
   } else {
@@ -576,13 +576,13 @@ fn Contest.subject_of(self, target: Target) -> Subject {
 }
 
 // This has to come before the rulings change, while the boards still show their winners. It returns
-// the boards that the target is on.
+// the boards where the target's player has a run.
 fn Contest.seal_final_boards(edit self, target: Target) -> List<Text> {
-  claim every name: Text { result.has(name) == (old self).is_on(target, name) }
+  claim every name: Text { result.has(name) == (old self).has_player_of(target, name) }
   claim identical(self, Contest { ..old self, boards: @boards })
   claim (old self).is_sealed_as(@boards, target)
 
-  names = @boards_of(target)
+  names = @boards_with_player_of(target)
   for at, name in names {
     invariant every key, now in @boards {
       (old @boards).has(key) and now.is_in_step(@verdicts, @rulings)
@@ -608,7 +608,7 @@ fn Contest.seal_final_boards(edit self, target: Target) -> List<Text> {
 spec fn Contest.is_sealed_as(self, sealed: Map<Text, Board>, target: Target) -> Bool {
   (every name, _ in sealed { @boards.has(name) }) and every name, was in @boards {
     sealed.get(name) is some(now)
-      and if @is_on(target, name) {
+      and if @has_player_of(target, name) {
         now.is_sealed_from(was, @verdicts, @rulings)
       } else {
         now.is_like(was)
@@ -616,11 +616,11 @@ spec fn Contest.is_sealed_as(self, sealed: Map<Text, Board>, target: Target) -> 
   }
 }
 
-// A change to the rulings against a target leaves final boards alone, and those that it isn't on.
+// A change to the rulings against a target leaves final boards alone, and those without its player.
 spec fn Contest.follows_ruling(self, earlier: Contest, target: Target) -> Bool {
   earlier.is_sealed_as(@boards, target) and every name: Text, shown: Standings {
     if earlier.has_standings(name, shown)
-        and (shown.stage == :final or not earlier.is_on(target, name)) {
+        and (shown.stage == :final or not earlier.has_player_of(target, name)) {
       @has_standings(name, shown)
     }
   }
@@ -636,12 +636,12 @@ proof fn Contest.standings_survive_ruling(self, earlier: Contest, target: Target
 
   prove every name: Text, shown: Standings {
     if earlier.has_standings(name, shown)
-        and (shown.stage == :final or not earlier.is_on(target, name)) {
+        and (shown.stage == :final or not earlier.has_player_of(target, name)) {
       @has_standings(name, shown)
     }
   } by {
     was = earlier.boards[name]
-    if earlier.is_on(target, name) {
+    if earlier.has_player_of(target, name) {
       @boards[name].sealed_standings_stay(was, @verdicts, earlier.rulings, @rulings, shown)
     } else {
       was.standings_ignore_other_rulings(@verdicts, earlier.rulings, @rulings, shown)
@@ -649,9 +649,10 @@ proof fn Contest.standings_survive_ruling(self, earlier: Contest, target: Target
   }
 }
 
-// Returns the boards where the target's player has a run, in order of opening.
-fn Contest.boards_of(self, target: Target) -> List<Text> {
-  claim every name: Text { result.has(name) == @is_on(target, name) }
+// Returns the boards where the target's player has a run, in order of opening. So for a strike, the
+// struck run needn't be on each of them.
+fn Contest.boards_with_player_of(self, target: Target) -> List<Text> {
+  claim every name: Text { result.has(name) == @has_player_of(target, name) }
 
   player = match target {
     :player(banned) => banned
@@ -661,7 +662,7 @@ fn Contest.boards_of(self, target: Target) -> List<Text> {
   @boards.filter_map((name, each) => if each.has_player(player) { name } else { none })
 }
 
-spec fn Contest.is_on(self, target: Target, name: Text) -> Bool {
+spec fn Contest.has_player_of(self, target: Target, name: Text) -> Bool {
   @boards.get(name) is some(named) and match target {
     :player(player) => named.has_player(player)
     :run(run) => @runs.get(run) is some(accepted) and named.has_player(accepted.entry.run.player)
@@ -713,7 +714,7 @@ pub fn Contest.boards_missed_by(self, run: Str) -> List<Text> {
 
 // Returns the final boards where the player or run holds a prize, in order of opening.
 pub fn Contest.boards_won_by(self, target: Target) -> List<Text> {
-  @boards_of(target).filter(name => {
+  @boards_with_player_of(target).filter(name => {
     @boards[name].winners(@verdicts, @rulings) is some(winners)
       and winners.any(winner => target.covers(winner.run.value))
   })
@@ -740,8 +741,8 @@ pub spec fn Contest.may_affect(self, change: Change, name: Text) -> Bool {
     :open(named, _) | :raise(named, _) | :close(named) => named == name
     :submit(sent) => sent.boards.has(name)
     :judge(run, _) => @runs.get(run) is some(accepted) and accepted.boards.has(name)
-    :exclude(_, target) => @is_on(target, name)
-    :lift(id) => @rulings.targets.get(id) is some(target) and @is_on(target, name)
+    :exclude(_, target) => @has_player_of(target, name)
+    :lift(id) => @rulings.targets.get(id) is some(target) and @has_player_of(target, name)
   }
 }
 
@@ -753,7 +754,7 @@ pub fn Contest.boards_affected_by(self, change: Change) -> List<Text> {
     :open(name, _) | :raise(name, _) | :close(name) => [name]
     :submit(submission) => submission.boards
     :judge(run, _) => @runs[run].boards
-    :exclude(_, target) => @boards_of(target)
-    :lift(id) => @boards_of(@rulings.targets[id])
+    :exclude(_, target) => @boards_with_player_of(target)
+    :lift(id) => @boards_with_player_of(@rulings.targets[id])
   }
 }

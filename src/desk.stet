@@ -75,8 +75,8 @@ pub fn Desk.receive_line(edit self, line: [u8]) {
         and @replies == old @replies + protocol.history(@lines_read, @contest.history_of(player))
     } else if protocol.read_command(line) returns :change(change)
         and (old @contest).accepts(change) {
-      @contest.follows_from(old @contest, [change]) and any missed: List<Text> {
-        @replies == old @replies + protocol.accepted(@lines_read, missed)
+      @contest.follows_from(old @contest, [change]) and any late_for: List<Text> {
+        @replies == old @replies + protocol.accepted(@lines_read, late_for)
       }
     } else {
       identical(@contest, old @contest) and any reason: Text {
@@ -100,13 +100,14 @@ fn Desk.receive_change(edit self, change: Change) {
 
   @apply(change) catch e { return @refuse("{e}") }
 
-  missed: List<Text> = match change {
+  // A run is late for the boards that had closed, and a ruling for those that its target has won.
+  late_for: List<Text> = match change {
     :submit(submission) => @contest.boards_missed_by(submission.run.id)
     :exclude(_, target) => @contest.boards_won_by(target)
     :open(_, _) | :raise(_, _) | :close(_) | :judge(_, _) | :lift(_) => []
   }
 
-  @replies += protocol.accepted(@lines_read, missed)
+  @replies += protocol.accepted(@lines_read, late_for)
 }
 
 pub fn Desk.receive_verdict(edit self, run: Str, verdict: Verdict) {

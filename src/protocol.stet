@@ -127,15 +127,15 @@ Message is Json { tag = :member("type") }
 
 fn Message.line(self) -> Text { json.encode(self) + "\n" }
 
-pub fn accepted(line: Int, missed_boards: [Text]) -> Text {
+pub fn accepted(line: Int, late_for: [Text]) -> Text {
   claim any written: Accepted {
     json.means(result, Message.accepted(written))
       and written.line == line
-      and (written.late_for else []) == missed_boards
+      and (written.late_for else []) == late_for
   }
 
-  late_for: List<Text>? = if missed_boards.is_empty() { none } else { copy missed_boards }
-  Message.accepted(Accepted { line, late_for }).line()
+  boards: List<Text>? = if late_for.is_empty() { none } else { copy late_for }
+  Message.accepted(Accepted { line, late_for: boards }).line()
 }
 
 pub fn refused(line: Int, reason: Str) -> Text {

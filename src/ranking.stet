@@ -34,18 +34,18 @@ pub spec fn is_outranked(entry: Entry, prizes: Int, places: [Entry]) -> Bool {
   places.size == prizes and every place in places { beats(place, entry) }
 }
 
-// `places` are the prize positions among those `entries` whose runs aren't `excluded`.
+// `places` are the prize positions among those `entries` that aren't `false_runs`.
 pub spec fn is_ranking(
   places: [Entry],
   prizes: Int,
   entries: [Entry],
-  excluded: Set<Text>,
+  false_runs: Set<Text>,
 ) -> Bool {
   places.size <= prizes
     and is_in_order(places)
-    and (every place in places { entries.has(place) and not excluded.has(place.run.id) })
+    and (every place in places { entries.has(place) and not false_runs.has(place.run.id) })
     and every entry in entries {
-      excluded.has(entry.run.id)
+      false_runs.has(entry.run.id)
         or is_represented(entry, places)
         or is_outranked(entry, prizes, places)
     }
@@ -57,13 +57,13 @@ pub proof fn ranking_is_unique(
   second: [Entry],
   prizes: Int,
   entries: [Entry],
-  excluded: Set<Text>,
+  false_runs: Set<Text>,
 ) {
-  require is_ranking(first, prizes, entries, excluded),
-    is_ranking(second, prizes, entries, excluded)
+  require is_ranking(first, prizes, entries, false_runs),
+    is_ranking(second, prizes, entries, false_runs)
   claim first == second
 
-  rankings_agree_up_to(min(first.size, second.size), first, second, prizes, entries, excluded)
+  rankings_agree_up_to(min(first.size, second.size), first, second, prizes, entries, false_runs)
 }
 
 proof fn rankings_agree_up_to(
@@ -72,15 +72,15 @@ proof fn rankings_agree_up_to(
   second: [Entry],
   prizes: Int,
   entries: [Entry],
-  excluded: Set<Text>,
+  false_runs: Set<Text>,
 ) {
-  require is_ranking(first, prizes, entries, excluded),
-    is_ranking(second, prizes, entries, excluded)
+  require is_ranking(first, prizes, entries, false_runs),
+    is_ranking(second, prizes, entries, false_runs)
   require 0 <= count <= min(first.size, second.size)
   claim every at in 0..count { first[at] == second[at] }
 
   if count > 0 {
-    rankings_agree_up_to(count - 1, first, second, prizes, entries, excluded)
+    rankings_agree_up_to(count - 1, first, second, prizes, entries, false_runs)
   }
 }
 
@@ -91,14 +91,15 @@ pub proof fn fewer_prizes_cut_the_ranking(
   full: [Entry],
   prizes: Int,
   entries: [Entry],
-  excluded: Set<Text>,
+  false_runs: Set<Text>,
 ) {
-  require is_ranking(short, count, entries, excluded), is_ranking(full, prizes, entries, excluded)
+  require is_ranking(short, count, entries, false_runs),
+    is_ranking(full, prizes, entries, false_runs)
   require count <= prizes
   claim short == full[..min(count, full.size)]
 
   cut = full[..min(count, full.size)]
-  ranking_is_unique(short, cut, count, entries, excluded)
+  ranking_is_unique(short, cut, count, entries, false_runs)
 }
 
 // A run in a prize position wins if it's genuine, whichever other runs prove false. So a closed

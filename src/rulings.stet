@@ -18,11 +18,11 @@ pub fn Target.covers(self, run: Run) -> Bool {
 type Docket { ids: List<Text> = [], in_force: Set<Text> = Set() }
   claim every id in @in_force { @ids.has(id) }
 
-fn Docket.standing(self) -> List<Text> { @ids.filter(id => @in_force.has(id)) }
+fn Docket.ids_in_force(self) -> List<Text> { @ids.filter(id => @in_force.has(id)) }
 
 fn Docket.add(edit self, id: Text) {
   proved require not @ids.has(id)
-  claim @ids == old @ids + [id] and @standing() == (old self).standing() + [id]
+  claim @ids == old @ids + [id] and @ids_in_force() == (old self).ids_in_force() + [id]
 
   @ids.push(id)
   @in_force.add(id)
@@ -30,7 +30,8 @@ fn Docket.add(edit self, id: Text) {
 }
 
 fn Docket.lift(edit self, id: Text) {
-  claim @ids == old @ids and @standing() == (old self).standing().filter(other => other != id)
+  claim @ids == old @ids
+    and @ids_in_force() == (old self).ids_in_force().filter(other => other != id)
 
   @in_force.swap_remove(id)
   proof filter_twice(@ids, old @in_force, @in_force, id)
@@ -65,8 +66,8 @@ pub fn Rulings.new() -> Rulings {
 // The ids of the rulings in force against the target, oldest first.
 pub spec fn Rulings.against(self, target: Target) -> [Text] {
   match target {
-    :player(player) => @bans.get(player)?.standing() else []
-    :run(run) => @strikes.get(run)?.standing() else []
+    :player(player) => @bans.get(player)?.ids_in_force() else []
+    :run(run) => @strikes.get(run)?.ids_in_force() else []
   }
 }
 
@@ -74,21 +75,21 @@ pub spec fn Rulings.is_in_force(self, id: Text) -> Bool {
   @targets.get(id) is some(target) and @against(target).has(id)
 }
 
-pub spec fn Rulings.exclude(self, run: Run) -> Bool {
+pub spec fn Rulings.excludes(self, run: Run) -> Bool {
   not @against(:player(run.player)).is_empty() or not @against(:run(run.id)).is_empty()
 }
 
 // A run is excluded just while some ruling that's in force names it or its player.
 pub proof fn Rulings.only_those_in_force_exclude(self, run: Run) {
-  claim @exclude(run) == any id, target in @targets { @is_in_force(id) and target.covers(run) }
+  claim @excludes(run) == any id, target in @targets { @is_in_force(id) and target.covers(run) }
 }
 
 pub fn Rulings.ids_against(self, target: Target) -> List<Text> {
   claim result == @against(target)
 
   match target {
-    :player(player) => @bans.get(player)?.standing() else []
-    :run(run) => @strikes.get(run)?.standing() else []
+    :player(player) => @bans.get(player)?.ids_in_force() else []
+    :run(run) => @strikes.get(run)?.ids_in_force() else []
   }
 }
 
@@ -115,7 +116,7 @@ pub fn Rulings.is_struck(self, run: Str) -> Bool {
 }
 
 pub fn Rulings.is_excluded(self, run: Run) -> Bool {
-  claim result == @exclude(run)
+  claim result == @excludes(run)
 
   @is_banned(run.player) or @is_struck(run.id)
 }

@@ -82,7 +82,10 @@ pub fn Schedule.make_room(
   }
 
   // Only an excluded run loses its check, and only while another run is waiting.
-  claim every id in result { @running.get(id) is some(run) and rulings.exclude(run.value) }
+  claim every id in result {
+    @running.get(id) is some(run) and rulings.excludes(run.value)
+  }
+
   claim if not result.is_empty() {
     any need in needs { @is_waiting(need, now) }
   }

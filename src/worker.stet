@@ -181,7 +181,8 @@ fn Coordinator.hand_out(self, next: Frozen<Run>) {
 
 fn Coordinator.stop_check(self, id: Text) {
   // Only a run that's excluded at this moment has its check stopped.
-  proved require @schedule.running.get(id) is some(run) and @desk.contest.rulings.exclude(run.value)
+  proved require @schedule.running.get(id) is some(run)
+    and @desk.contest.rulings.excludes(run.value)
 
   Stops.add(id)
 }

@@ -47,14 +47,10 @@ proof fn filter_twice(ids: [Text], had: Set<Text>, left: Set<Text>, gone: Text) 
 pub type Rulings {
   // Lifted rulings stay here, so that sending one again can't bring it back.
   pub readonly targets: Map<Text, Target> = Map(),
-  bans: Map<Text, Docket> = Map(),     // by player
-  strikes: Map<Text, Docket> = Map(),  // by run
+  dockets: Map<Target, Docket> = Map(),
 }
-  claim every player, docket in @bans {
-    every id in docket.ids { @targets.get(id) == Target.player(player) }
-  }
-  claim every run, docket in @strikes {
-    every id in docket.ids { @targets.get(id) == Target.run(run) }
+  claim every target, docket in @dockets {
+    every id in docket.ids { @targets.get(id) == target }
   }
 
 pub fn Rulings.new() -> Rulings {
@@ -65,10 +61,7 @@ pub fn Rulings.new() -> Rulings {
 
 // The ids of the rulings in force against the target, oldest first.
 pub spec fn Rulings.against(self, target: Target) -> [Text] {
-  match target {
-    :player(player) => @bans.get(player)?.ids_in_force() else []
-    :run(run) => @strikes.get(run)?.ids_in_force() else []
-  }
+  @dockets.get(target)?.ids_in_force() else []
 }
 
 pub spec fn Rulings.is_in_force(self, id: Text) -> Bool {
@@ -87,32 +80,32 @@ pub proof fn Rulings.only_those_in_force_exclude(self, run: Run) {
 pub fn Rulings.ids_against(self, target: Target) -> List<Text> {
   claim result == @against(target)
 
-  match target {
-    :player(player) => @bans.get(player)?.ids_in_force() else []
-    :run(run) => @strikes.get(run)?.ids_in_force() else []
-  }
+  @dockets.get(target)?.ids_in_force() else []
 }
 
 pub fn Rulings.can_lift(self, id: Text) -> Bool {
   claim result == @is_in_force(id)
 
   target = @targets.get(id) else return false
-  match target {
-    :player(player) => @bans.get(player) is some(docket) and docket.in_force.has(id)
-    :run(run) => @strikes.get(run) is some(docket) and docket.in_force.has(id)
-  }
+  @dockets.get(target) is some(docket) and docket.in_force.has(id)
+}
+
+fn Rulings.has_any_against(self, target: Target) -> Bool {
+  claim result == not @against(target).is_empty()
+
+  @dockets.get(target) is some(docket) and not docket.in_force.is_empty()
 }
 
 pub fn Rulings.is_banned(self, player: Str) -> Bool {
   claim result == not @against(:player(player)).is_empty()
 
-  @bans.get(player) is some(docket) and not docket.in_force.is_empty()
+  @has_any_against(:player(player))
 }
 
 pub fn Rulings.is_struck(self, run: Str) -> Bool {
   claim result == not @against(:run(run)).is_empty()
 
-  @strikes.get(run) is some(docket) and not docket.in_force.is_empty()
+  @has_any_against(:run(run))
 }
 
 pub fn Rulings.is_excluded(self, run: Run) -> Bool {
@@ -133,10 +126,7 @@ pub fn Rulings.add(edit self, id: Text, target: Target) {
   }
 
   @targets[id] = target
-  match target {
-    :player(player) => @bans.get_or_insert(player, Docket {}).add(id)
-    :run(run) => @strikes.get_or_insert(run, Docket {}).add(id)
-  }
+  @dockets.get_or_insert(target, Docket {}).add(id)
 }
 
 pub fn Rulings.lift(edit self, id: Text) {
@@ -146,10 +136,7 @@ pub fn Rulings.lift(edit self, id: Text) {
     @against(target) == (old self).against(target).filter(other => other != id)
   }
 
-  match @targets[id] {
-    :player(player) => @bans[player].lift(id)
-    :run(run) => @strikes[run].lift(id)
-  }
+  @dockets[@targets[id]].lift(id)
 }
 
 test "a player stays banned until each of their bans is lifted" {

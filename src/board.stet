@@ -3,7 +3,7 @@
 import ./contenders { Contenders }
 import ./ranking { Entry, Run }
 import ./roster { Roster }
-import ./rulings { Rulings }
+import ./rulings { Rulings, Target }
 import ./verdicts { Verdicts }
 
 pub type Prizes = Int where it >= 1
@@ -69,9 +69,6 @@ pub fn Board.has_player(self, player: Str) -> Bool {
   @contenders.runs.knows(player)
 }
 
-// What a verdict, a ruling or a lift is about.
-pub type Subject = player(Text) | run(Entry)
-
 // The contenders are just as these verdicts and rulings have them.
 pub spec fn Board.is_in_step(self, verdicts: Verdicts, rulings: Rulings) -> Bool {
   opaque
@@ -80,16 +77,16 @@ pub spec fn Board.is_in_step(self, verdicts: Verdicts, rulings: Rulings) -> Bool
 
 pub spec fn Board.is_in_step_but_for(
   self,
-  unreviewed: Subject?,
+  unreviewed: Target?,
   verdicts: Verdicts,
   rulings: Rulings,
 ) -> Bool {
   every entry in @entries() {
     player = entry.run.player
-    (unreviewed == Subject.run(entry)
+    (unreviewed == Target.run(entry.run.id)
         or @set_aside.holds(entry)
           == (verdicts.refuted.has(entry.run.id) or rulings.is_struck(entry.run.id)))
-      and (unreviewed == Subject.player(player)
+      and (unreviewed == Target.player(player)
         or @contenders.banned.has(player) == rulings.is_banned(player))
   }
 }
@@ -102,21 +99,28 @@ pub spec fn Board.is_like(self, was: Board) -> Bool {
     and @sealed_winners == was.sealed_winners
 }
 
-// Catches up with a change to the subject's verdict or rulings.
-pub fn Board.review(edit self, subject: Subject, verdicts: Verdicts, rulings: Rulings) {
-  proved require @is_in_step_but_for(subject, verdicts, rulings)
+// Catches up with a ban on the player, or with its lift.
+pub fn Board.review_player(edit self, player: Text, verdicts: Verdicts, rulings: Rulings) {
+  proved require @is_in_step_but_for(Target.player(player), verdicts, rulings)
   claim @is_in_step(verdicts, rulings) and @is_like(old self)
 
-  match subject {
-    :player(player) => @contenders.set_banned(player, rulings.is_banned(player))
-    :run(entry) => if verdicts.refuted.has(entry.run.id) or rulings.is_struck(entry.run.id) {
-      if not @contenders.runs.has(entry) { return }
-      @contenders.remove(entry)
-      @set_aside.add(entry)
-    } else if @set_aside.has(entry) {
-      @set_aside.remove(entry)
-      @contenders.add(entry)
-    }
+  @contenders.set_banned(player, rulings.is_banned(player))
+}
+
+// Catches up with a verdict on the entry's run, a strike of it or a lift. It needn't be on this
+// board.
+pub fn Board.review_run(edit self, entry: Entry, verdicts: Verdicts, rulings: Rulings) {
+  proved require @is_in_step_but_for(Target.run(entry.run.id), verdicts, rulings)
+  proved require every other in @entries() { other == entry or other.run.id != entry.run.id }
+  claim @is_in_step(verdicts, rulings) and @is_like(old self)
+
+  if verdicts.refuted.has(entry.run.id) or rulings.is_struck(entry.run.id) {
+    if not @contenders.runs.has(entry) { return }
+    @contenders.remove(entry)
+    @set_aside.add(entry)
+  } else if @set_aside.has(entry) {
+    @set_aside.remove(entry)
+    @contenders.add(entry)
   }
 }
 
@@ -131,7 +135,7 @@ pub fn Board.enter(edit self, entry: Entry, verdicts: Verdicts, rulings: Rulings
   @contenders.set_banned(entry.run.player, rulings.is_banned(entry.run.player))
   @contenders.add(entry)
   @entered = proof_only(@entered + [entry])
-  @review(:run(entry), verdicts, rulings)
+  @review_run(entry, verdicts, rulings)
 }
 
 pub spec fn Board.is_closed_from(self, was: Board) -> Bool {

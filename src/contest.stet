@@ -1,6 +1,6 @@
 // All the boards, runs, verdicts and rulings. They only change through `apply`, so the same changes
 // in the same order always rebuild the same contest.
-import ./board { Board, Prizes, Standings, Subject }
+import ./board { Board, Prizes, Standings }
 import ./ranking { Entry, Run }
 import ./rulings { Rulings, Target }
 import ./verdicts { Verdict, Verdicts }
@@ -69,6 +69,7 @@ pub type Contest {
         and accepted.boards.has(name)
     }
   }
+  claim every id, accepted in @runs { accepted.entry.run.id == id }
   // No verdict lies in wait for a run that has yet to be submitted.
   claim every id: Text {
     if @verdicts.has(id) { @runs.has(id) }
@@ -479,22 +480,28 @@ fn Contest.judge(edit self, run: Text, verdict: Verdict) -> Effect {
   accepted = @runs.get(run) else fail Refusal.unknown_run(run)
   if @verdicts.has(run) { return :repeat }
   @verdicts.record(run, verdict)
-  review(edit @boards, accepted.boards, :run(accepted.entry), @verdicts, @rulings)
+  review(edit @boards, accepted.boards, :run(run), @runs, @verdicts, @rulings)
   proof @standings_survive_verdict(old self, run, verdict)
   :changed
 }
 
-// Has the named boards catch up with a change to the subject's verdict or rulings.
+// Has the named boards catch up with a change to the target's verdict or rulings.
 fn review(
   edit boards: Map<Text, Board>,
   names: [Text],
-  subject: Subject,
+  target: Target,
+  runs: Map<Text, Accepted>,
   verdicts: Verdicts,
   rulings: Rulings,
 ) {
   proved require every name, each in boards {
-    each.is_in_step_but_for(subject, verdicts, rulings)
+    each.is_in_step_but_for(target, verdicts, rulings)
       and (names.has(name) or each.is_in_step(verdicts, rulings))
+  }
+
+  proved require every id, accepted in runs { accepted.entry.run.id == id }
+  proved require every _, each in boards {
+    every entry in each.entries() { runs.get(entry.run.id)?.entry == entry }
   }
 
   claim are_alike(boards, old boards)
@@ -503,11 +510,14 @@ fn review(
   for at, name in names {
     invariant are_alike(boards, old boards)
     invariant every key, now in boards {
-      now.is_in_step_but_for(subject, verdicts, rulings)
+      now.is_in_step_but_for(target, verdicts, rulings)
         and (names[at..].has(key) or now.is_in_step(verdicts, rulings))
     }
 
-    boards[name].review(subject, verdicts, rulings)
+    match target {
+      :player(player) => boards[name].review_player(player, verdicts, rulings)
+      :run(id) => boards[name].review_run(runs[id].entry, verdicts, rulings)
+    }
   }
 }
 
@@ -543,10 +553,9 @@ fn Contest.make_ruling(edit self, id: Text, target: Target) -> Effect {
   }
 
   if target is :run(run) and not @runs.has(run) { fail Refusal.unknown_run(run) }
-  subject = @subject_of(target)
   names = @seal_final_boards(target)
   @rulings.add(id, target)
-  review(edit @boards, names, subject, @verdicts, @rulings)
+  review(edit @boards, names, target, @runs, @verdicts, @rulings)
   proof @standings_survive_ruling(old self, target)
   :changed
 }
@@ -560,19 +569,11 @@ fn Contest.lift(edit self, id: Text) -> Effect {
 
   target = @rulings.targets.get(id) else fail Refusal.unknown_ruling(id)
   if not @rulings.can_lift(id) { return :repeat }
-  subject = @subject_of(target)
   names = @seal_final_boards(target)
   @rulings.lift(id)
-  review(edit @boards, names, subject, @verdicts, @rulings)
+  review(edit @boards, names, target, @runs, @verdicts, @rulings)
   proof @standings_survive_ruling(old self, @rulings.targets[id])
   :changed
-}
-
-fn Contest.subject_of(self, target: Target) -> Subject {
-  match target {
-    :player(player) => :player(player)
-    :run(run) => :run(@runs[run].entry)
-  }
 }
 
 // This has to come before the rulings change, while the boards still show their winners. It returns

@@ -26,7 +26,11 @@ pub type Board {
     @entered.has(entry) == (@contenders.runs.holds(entry) or @set_aside.holds(entry))
       and not (@contenders.runs.holds(entry) and @set_aside.holds(entry))
   }
-  claim every entry in @entered { @contenders.runs.knows(entry.run.player) }
+  // Each run starts as a contender, and a roster never forgets a player. So that one knows them
+  // all.
+  claim every player: Text {
+    @contenders.runs.knows(player) == any entry in @entered { entry.run.player == player }
+  }
   claim every entry: Entry, other: Entry {
     if @entered.has(entry) and @entered.has(other) { entry == other or are_distinct(entry, other) }
   }
@@ -63,8 +67,9 @@ pub fn Board.has(self, entry: Entry) -> Bool {
   @contenders.runs.has(entry) or @set_aside.has(entry)
 }
 
+// The player has a run here, even if it's false or struck.
 pub fn Board.has_player(self, player: Str) -> Bool {
-  claim result or every entry in @entries() { entry.run.player != player }
+  claim result == any entry in @entries() { entry.run.player == player }
 
   @contenders.runs.knows(player)
 }
@@ -127,6 +132,9 @@ pub fn Board.review_run(edit self, entry: Entry, verdicts: Verdicts, rulings: Ru
 pub fn Board.enter(edit self, entry: Entry, verdicts: Verdicts, rulings: Rulings) {
   proved require not @is_closed and @is_in_step(verdicts, rulings)
   proved require every other in @entries() { are_distinct(entry, other) }
+
+  // A new run can't be false or struck yet, though its player may be banned.
+  proved require not verdicts.refuted.has(entry.run.id) and not rulings.is_struck(entry.run.id)
   claim @has_totals_of(old self) and not @is_closed and @is_in_step(verdicts, rulings)
   claim @entries().has(entry)
   claim every other in (old self).entries() { @entries().has(other) }
@@ -135,7 +143,6 @@ pub fn Board.enter(edit self, entry: Entry, verdicts: Verdicts, rulings: Rulings
   @contenders.set_banned(entry.run.player, rulings.is_banned(entry.run.player))
   @contenders.add(entry)
   @entered = proof_only(@entered + [entry])
-  @review_run(entry, verdicts, rulings)
 }
 
 pub spec fn Board.is_closed_from(self, was: Board) -> Bool {

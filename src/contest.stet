@@ -70,9 +70,9 @@ pub type Contest {
     }
   }
   claim every id, accepted in @runs { accepted.entry.run.id == id }
-  // No verdict lies in wait for a run that has yet to be submitted.
+  // No verdict or strike lies in wait for a run that has yet to be submitted.
   claim every id: Text {
-    if @verdicts.has(id) { @runs.has(id) }
+    if @verdicts.has(id) or @rulings.is_struck(id) { @runs.has(id) }
   }
   claim every _, accepted in @runs {
     every name in accepted.boards { @boards.has(name) }
@@ -421,6 +421,7 @@ fn enter_on_open_boards(
   rulings: Rulings,
 ) {
   proved require every _, each in boards { each.is_in_step(verdicts, rulings) }
+  proved require not verdicts.has(entry.run.id) and not rulings.is_struck(entry.run.id)
   proved require every _, each in boards {
     every other in each.entries() { other.number < entry.number and other.run.id != entry.run.id }
   }

@@ -77,5 +77,6 @@ pub fn Roster.remove(edit self, entry: Entry) {
 
   claim every player: Text { @knows(player) == (old self).knows(player) }
 
+  // The ladder stays even if it's empty, since that's how a board knows who has played on it.
   @by_player[entry.run.player].remove(entry)
 }

@@ -42,25 +42,41 @@ pub spec fn are_distinct(entry: Entry, other: Entry) -> Bool {
 }
 
 pub fn Board.new(prizes: Prizes) -> Board {
-  claim result.prizes == prizes and not result.is_closed and result.entries().is_empty()
-  claim result.sealed_winners is none and result.has_one_total()
+  claim result.facts() == Facts { prizes }
 
   Board { prizes }
 }
 
 pub fn Board.has_had(self, prizes: Int) -> Bool { prizes == @prizes or @earlier_prizes.has(prizes) }
 
-pub spec fn Board.has_one_total(self) -> Bool { @earlier_prizes.is_empty() }
-
-pub spec fn Board.has_totals_of(self, was: Board) -> Bool {
-  @prizes == was.prizes and identical(@earlier_prizes, was.earlier_prizes)
-}
-
 pub spec fn Board.entries(self) -> [Entry] { @entered }
 
-pub spec fn Board.has_runs_of(self, was: Board) -> Bool {
-  @entries() == was.entries()
-    and every player: Text { @has_player(player) == was.has_player(player) }
+// All that a board's standings depend on, besides the verdicts and rulings. It leaves out how the
+// runs are arranged for speed. A claim says what a change does to a board by giving its new facts.
+pub spec data Facts {
+  prizes: Int,
+  earlier_prizes: [Int] = [],
+  is_closed: Bool = false,
+  entries: [Entry] = [],
+  sealed_winners: List<Entry>? = none,
+}
+
+pub spec fn Board.facts(self) -> Facts {
+  Facts {
+    prizes: @prizes,
+    earlier_prizes: @earlier_prizes.keys(),
+    is_closed: @is_closed,
+    entries: @entered,
+    sealed_winners: @sealed_winners,
+  }
+}
+
+pub spec fn Facts.with_entry(self, entry: Entry) -> Facts {
+  Facts { ..self, entries: @entries + [entry] }
+}
+
+pub spec fn Facts.with_prizes(self, prizes: Int) -> Facts {
+  Facts { ..self, prizes, earlier_prizes: @earlier_prizes + [@prizes] }
 }
 
 pub fn Board.has(self, entry: Entry) -> Bool {
@@ -96,18 +112,10 @@ pub spec fn Board.is_in_step_but_for(
   }
 }
 
-// The two differ in no more than which of their runs contend.
-pub spec fn Board.is_like(self, was: Board) -> Bool {
-  @has_totals_of(was)
-    and @has_runs_of(was)
-    and @is_closed == was.is_closed
-    and @sealed_winners == was.sealed_winners
-}
-
 // Catches up with a ban on the player, or with its lift.
 pub fn Board.review_player(edit self, player: Text, verdicts: Verdicts, rulings: Rulings) {
   proved require @is_in_step_but_for(Target.player(player), verdicts, rulings)
-  claim @is_in_step(verdicts, rulings) and @is_like(old self)
+  claim @is_in_step(verdicts, rulings) and @facts() == (old self).facts()
 
   @contenders.set_banned(player, rulings.is_banned(player))
 }
@@ -117,7 +125,7 @@ pub fn Board.review_player(edit self, player: Text, verdicts: Verdicts, rulings:
 pub fn Board.review_run(edit self, entry: Entry, verdicts: Verdicts, rulings: Rulings) {
   proved require @is_in_step_but_for(Target.run(entry.run.id), verdicts, rulings)
   proved require every other in @entries() { other == entry or other.run.id != entry.run.id }
-  claim @is_in_step(verdicts, rulings) and @is_like(old self)
+  claim @is_in_step(verdicts, rulings) and @facts() == (old self).facts()
 
   if verdicts.refuted.has(entry.run.id) or rulings.is_struck(entry.run.id) {
     if not @contenders.runs.has(entry) { return }
@@ -135,32 +143,22 @@ pub fn Board.enter(edit self, entry: Entry, verdicts: Verdicts, rulings: Rulings
 
   // A new run can't be false or struck yet, though its player may be banned.
   proved require not verdicts.refuted.has(entry.run.id) and not rulings.is_struck(entry.run.id)
-  claim @has_totals_of(old self) and not @is_closed and @is_in_step(verdicts, rulings)
-  claim @entries().has(entry)
-  claim every other in (old self).entries() { @entries().has(other) }
-  claim every other in @entries() { other == entry or (old self).entries().has(other) }
+  claim @is_in_step(verdicts, rulings) and @facts() == (old self).facts().with_entry(entry)
 
   @contenders.set_banned(entry.run.player, rulings.is_banned(entry.run.player))
   @contenders.add(entry)
   @entered = proof_only(@entered + [entry])
 }
 
-pub spec fn Board.is_closed_from(self, was: Board) -> Bool {
-  @is_closed
-    and @has_totals_of(was)
-    and @entries() == was.entries()
-    and @sealed_winners == was.sealed_winners
-}
-
 pub fn Board.close(edit self) {
-  claim @is_closed_from(old self)
+  claim @facts() == Facts { ..(old self).facts(), is_closed: true }
 
   @is_closed = true
 }
 
 pub fn Board.raise(edit self, prizes: Prizes) {
   proved require prizes > @prizes
-  claim @prizes == prizes and @is_raised_from(old self)
+  claim @facts() == (old self).facts().with_prizes(prizes)
 
   @earlier_prizes.add(@prizes)
   @prizes = prizes
@@ -365,15 +363,6 @@ fn Board.leaves_someone_out(self, winners: [Entry], verdicts: Verdicts) -> Bool 
     or @set_aside.has_other_than(players, verdicts.refuted)
 }
 
-// This is the board that `was`, with more prizes.
-pub spec fn Board.is_raised_from(self, was: Board) -> Bool {
-  @prizes > was.prizes
-    and (every total: Int { @has_had(total) == (total == @prizes or was.has_had(total)) })
-    and @is_closed == was.is_closed
-    and @has_runs_of(was)
-    and @sealed_winners == was.sealed_winners
-}
-
 pub proof fn Board.raise_keeps_places(
   self,
   was: Board,
@@ -382,7 +371,7 @@ pub proof fn Board.raise_keeps_places(
   earlier: Standings,
   later: Standings,
 ) {
-  require @is_raised_from(was)
+  require @prizes > was.prizes, @facts() == was.facts().with_prizes(@prizes)
   require was.has_standings(verdicts, rulings, earlier), @has_standings(verdicts, rulings, later)
   claim later.extends(earlier)
 
@@ -405,16 +394,15 @@ pub proof fn Board.raise_keeps_final_standings(
   rulings: Rulings,
   shown: Standings,
 ) {
-  require @is_raised_from(was), was.is_raisable(verdicts, rulings)
+  require @prizes > was.prizes, @facts() == was.facts().with_prizes(@prizes)
+  require was.is_raisable(verdicts, rulings)
   require was.has_standings(verdicts, rulings, shown), shown.stage == :final
   claim @has_standings(verdicts, rulings, shown)
 }
 
 // This is the board that `was`, with its winners sealed if it was final, and otherwise unchanged.
 pub spec fn Board.is_sealed_from(self, was: Board, verdicts: Verdicts, rulings: Rulings) -> Bool {
-  @has_totals_of(was)
-    and @is_closed == was.is_closed
-    and @has_runs_of(was)
+  @facts() == Facts { ..was.facts(), sealed_winners: @sealed_winners }
     and if @sealed_winners is some(winners) {
       was.is_won_by(verdicts, rulings, winners)
     } else {

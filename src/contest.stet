@@ -1,6 +1,6 @@
 // All the boards, runs, verdicts and rulings. They only change through `apply`, so the same changes
 // in the same order always rebuild the same contest.
-import ./board { Board, Prizes, Standings }
+import ./board { Board, Facts, Prizes, Standings }
 import ./ranking { Entry, Run }
 import ./rulings { Rulings, Target }
 import ./verdicts { Verdict, Verdicts }
@@ -151,7 +151,14 @@ pub fn Contest.apply(edit self, change: Change) -> Effect {
   }
 
   claim @verdicts.include(old @verdicts)
-  claim every name, was in old @boards { @boards.get(name) is some(now) and keeps(was, now) }
+
+  // A board loses no prize and no run, and once it's closed it stays so, and gains no run.
+  claim every name, was in old @boards {
+    @boards.get(name) is some(now)
+      and now.prizes >= was.prizes
+      and (every entry in was.entries() { now.entries().has(entry) })
+      and if was.is_closed { now.is_closed and now.entries() == was.entries() }
+  }
 
   // A board only appears by being opened, and only closes by being closed.
   claim every name, now in @boards {
@@ -163,12 +170,12 @@ pub fn Contest.apply(edit self, change: Change) -> Effect {
   claim every name, now in @boards {
     if (old @boards).get(name) is some(was) {
       if is_new and change is :raise(raised, total) and raised == name {
-        now.prizes == total and now.is_raised_from(was)
+        total > was.prizes and now.facts() == was.facts().with_prizes(total)
       } else {
-        now.has_totals_of(was)
+        now.prizes == was.prizes and now.facts().earlier_prizes == was.facts().earlier_prizes
       }
     } else {
-      now.has_one_total()
+      now.facts() == Facts { prizes: now.prizes }
     }
   }
 
@@ -188,7 +195,7 @@ pub fn Contest.apply(edit self, change: Change) -> Effect {
     every name, was in old @boards {
       if sent.boards.has(name) and not was.is_closed {
         @boards.get(name) is some(now)
-          and gains(was, now, entry)
+          and now.facts() == was.facts().with_entry(entry)
           and every other in was.entries() { other.number < entry.number }
       }
     }
@@ -272,22 +279,6 @@ pub spec fn Contest.follows_from(self, start: Contest, changes: [Change]) -> Boo
   start.after_all(changes) is some(rebuilt) and identical(rebuilt, self)
 }
 
-// A board loses no prize and no run, and once it's closed it stays so, and gains no run.
-pub spec fn keeps(was: Board, now: Board) -> Bool {
-  now.prizes >= was.prizes
-    and (every entry in was.entries() { now.entries().has(entry) })
-    and if was.is_closed { now.is_closed and now.entries() == was.entries() }
-}
-
-// The board has this entry as well as the ones that it had, and is otherwise the same.
-spec fn gains(was: Board, now: Board, entry: Entry) -> Bool {
-  keeps(was, now)
-    and now.has_totals_of(was)
-    and not now.is_closed
-    and now.entries().has(entry)
-    and every other in now.entries() { other == entry or was.entries().has(other) }
-}
-
 fn Contest.open(edit self, name: Text, prizes: Prizes) -> Effect {
   if @boards.get(name) is some(existing) {
     if not existing.has_had(prizes) { fail Refusal.other_prizes(existing.prizes) }
@@ -308,7 +299,7 @@ fn Contest.raise(edit self, name: Text, prizes: Prizes) -> Effect {
   claim every key, was in old @boards {
     @boards.get(key) is some(now)
       and if is_new and key == name {
-        now.prizes == prizes and now.is_raised_from(was)
+        now.facts() == was.facts().with_prizes(prizes)
       } else {
         identical(now, was)
       }
@@ -342,7 +333,9 @@ proof fn Contest.standings_survive_raise(self, earlier: Contest, raised: Text) {
   require every name, was in earlier.boards {
     @boards.get(name) is some(now)
       and if name == raised {
-        now.is_raised_from(was) and was.is_raisable(@verdicts, @rulings)
+        now.prizes > was.prizes
+          and now.facts() == was.facts().with_prizes(now.prizes)
+          and was.is_raisable(@verdicts, @rulings)
       } else {
         identical(now, was)
       }
@@ -377,10 +370,11 @@ fn Contest.submit(edit self, submission: Submission) -> Effect {
 
   // The run counts on those of its boards that are still open, and on no others.
   claim if succeeds and result == :changed {
+    entry = Entry { number: (old @runs).size, run: Frozen.of(submission.run) }
     every name, was in old @boards {
       @boards.get(name) is some(now)
         and if submission.boards.has(name) and not was.is_closed {
-          gains(was, now, Entry { number: (old @runs).size, run: Frozen.of(submission.run) })
+          now.facts() == was.facts().with_entry(entry)
         } else {
           identical(now, was)
         }
@@ -430,7 +424,7 @@ fn enter_on_open_boards(
   claim every name, was in old boards {
     boards.get(name) is some(now)
       and if names.has(name) and not was.is_closed {
-        gains(was, now, entry)
+        now.facts() == was.facts().with_entry(entry)
       } else {
         identical(now, was)
       }
@@ -444,7 +438,7 @@ fn enter_on_open_boards(
     invariant every key, was in old boards {
       boards.get(key) is some(now)
         and if names[..at].has(key) and not was.is_closed {
-          gains(was, now, entry)
+          now.facts() == was.facts().with_entry(entry)
         } else {
           identical(now, was)
         }
@@ -460,7 +454,11 @@ fn Contest.close(edit self, name: Text) -> Effect {
   claim every key, _ in @boards { (old @boards).has(key) }
   claim every key, was in old @boards {
     @boards.get(key) is some(now)
-      and if key == name { now.is_closed_from(was) } else { identical(now, was) }
+      and if key == name {
+        now.facts() == Facts { ..was.facts(), is_closed: true }
+      } else {
+        identical(now, was)
+      }
   }
 
   edit named = @boards.get(name) else fail Refusal.unknown_board(name)
@@ -470,7 +468,7 @@ fn Contest.close(edit self, name: Text) -> Effect {
 }
 
 fn Contest.judge(edit self, run: Text, verdict: Verdict) -> Effect {
-  claim are_alike(@boards, old @boards)
+  claim have_same_facts(@boards, old @boards)
   claim every name: Text, shown: Standings {
     if (old self).has_standings(name, shown)
         and (shown.stage == :final or not (old self).may_affect(:judge(run, verdict), name)) {
@@ -505,11 +503,11 @@ fn review(
     every entry in each.entries() { runs.get(entry.run.id)?.entry == entry }
   }
 
-  claim are_alike(boards, old boards)
+  claim have_same_facts(boards, old boards)
   claim every _, now in boards { now.is_in_step(verdicts, rulings) }
 
   for at, name in names {
-    invariant are_alike(boards, old boards)
+    invariant have_same_facts(boards, old boards)
     invariant every key, now in boards {
       now.is_in_step_but_for(target, verdicts, rulings)
         and (names[at..].has(key) or now.is_in_step(verdicts, rulings))
@@ -522,14 +520,14 @@ fn review(
   }
 }
 
-pub spec fn are_alike(boards: Map<Text, Board>, earlier: Map<Text, Board>) -> Bool {
+pub spec fn have_same_facts(boards: Map<Text, Board>, earlier: Map<Text, Board>) -> Bool {
   (every name, _ in boards { earlier.has(name) })
-    and every name, was in earlier { boards.get(name) is some(now) and now.is_like(was) }
+    and every name, was in earlier { boards.get(name) is some(now) and now.facts() == was.facts() }
 }
 
 // A verdict leaves final boards alone, and those that its run didn't name.
 proof fn Contest.standings_survive_verdict(self, earlier: Contest, run: Text, verdict: Verdict) {
-  require are_alike(@boards, earlier.boards), identical(@rulings, earlier.rulings)
+  require have_same_facts(@boards, earlier.boards), identical(@rulings, earlier.rulings)
   require @verdicts.are_after(earlier.verdicts, run, verdict)
   claim every name: Text, shown: Standings {
     if earlier.has_standings(name, shown)
@@ -613,7 +611,7 @@ spec fn Contest.is_sealed_as(self, sealed: Map<Text, Board>, target: Target) -> 
       and if @has_player_of(target, name) {
         now.is_sealed_from(was, @verdicts, @rulings)
       } else {
-        now.is_like(was)
+        now.facts() == was.facts()
       }
   }
 }

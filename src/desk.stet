@@ -112,7 +112,7 @@ fn Desk.receive_change(edit self, change: Change) {
 
 pub fn Desk.receive_verdict(edit self, run: Str, verdict: Verdict) {
   claim @contest.verdicts.are_after(old @contest.verdicts, run, verdict)
-  claim contest.are_alike(@contest.boards, old @contest.boards)
+  claim contest.have_same_facts(@contest.boards, old @contest.boards)
   claim @replies == old @replies and @lines_read == old @lines_read
 
   @apply(:judge(run, verdict)) catch _ { panic("only accepted runs are checked") }

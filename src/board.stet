@@ -112,6 +112,19 @@ pub spec fn Board.is_in_step_but_for(
   }
 }
 
+// A change to the rulings against a target leaves the board in step on all else.
+pub proof fn Board.falls_behind_only_on(
+  self,
+  target: Target,
+  verdicts: Verdicts,
+  earlier: Rulings,
+  later: Rulings,
+) {
+  require @is_in_step(verdicts, earlier), later.differ_only_on(target, earlier)
+  claim @is_in_step_but_for(target, verdicts, later)
+  claim @is_in_step(verdicts, later) or any entry in @entries() { target.covers(entry.run.value) }
+}
+
 // Catches up with a ban on the player, or with its lift.
 pub fn Board.review_player(edit self, player: Text, verdicts: Verdicts, rulings: Rulings) {
   proved require @is_in_step_but_for(Target.player(player), verdicts, rulings)

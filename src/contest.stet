@@ -101,6 +101,13 @@ pub spec fn Contest.reflects(self, change: Change) -> Bool {
   }
 }
 
+spec fn Contest.reflects_all_of(self, earlier: Contest) -> Bool {
+  opaque
+  every change: Change {
+    if earlier.reflects(change) { @reflects(change) }
+  }
+}
+
 // The change is new, and there's no reason to refuse it.
 pub spec fn Contest.is_ready_for(self, change: Change) -> Bool {
   match change {
@@ -146,10 +153,7 @@ pub fn Contest.apply(edit self, change: Change) -> Effect {
   }
 
   // Nothing is ever undone, so a line that was accepted can be sent again at any time.
-  claim every earlier: Change {
-    if (old self).reflects(earlier) { @reflects(earlier) }
-  }
-
+  claim @reflects_all_of(old self)
   claim @verdicts.include(old @verdicts)
 
   // A board loses no prize and no run, and once it's closed it stays so, and gains no run.
@@ -280,6 +284,12 @@ pub spec fn Contest.follows_from(self, start: Contest, changes: [Change]) -> Boo
 }
 
 fn Contest.open(edit self, name: Text, prizes: Prizes) -> Effect {
+  claim @reflects_all_of(old self)
+  claim every key, was in old @boards { @boards.get(key) is some(now) and identical(now, was) }
+  claim every key, now in @boards {
+    (old @boards).has(key) or (key == name and now.facts() == Facts { prizes })
+  }
+
   if @boards.get(name) is some(existing) {
     if not existing.has_had(prizes) { fail Refusal.other_prizes(existing.prizes) }
     return :repeat
@@ -291,6 +301,7 @@ fn Contest.open(edit self, name: Text, prizes: Prizes) -> Effect {
 
 fn Contest.raise(edit self, name: Text, prizes: Prizes) -> Effect {
   spec is_new = (old self).is_ready_for(:raise(name, prizes))
+  claim @reflects_all_of(old self)
   claim succeeds == (old self).accepts(:raise(name, prizes))
   claim if succeeds { (result == :changed) == is_new }
   claim if not is_new { identical(self, old self) }
@@ -360,6 +371,7 @@ proof fn Contest.standings_survive_raise(self, earlier: Contest, raised: Text) {
 
 fn Contest.submit(edit self, submission: Submission) -> Effect {
   spec is_new = (old self).is_ready_for(:submit(submission))
+  claim @reflects_all_of(old self)
   claim succeeds == (old self).accepts(:submit(submission))
   claim if succeeds {
     (result == :changed) == is_new and @reflects(:submit(submission))
@@ -403,6 +415,14 @@ fn Contest.submit(edit self, submission: Submission) -> Effect {
   entry = Entry { number: @runs.size, run: Frozen.of(run) }
   enter_on_open_boards(edit @boards, names, entry, @verdicts, @rulings)
   @runs[run.id] = Accepted { entry, boards: names }
+
+  // The run's id is new, so the entries that were there before still have their own runs.
+  prove every name, now in @boards {
+    (old @boards).get(name) is some(was) and every other in now.entries() {
+      (other == entry and names.has(name)) or (was.entries().has(other) and other.run.id != run.id)
+    }
+  }
+
   @entries_by_player.get_or_insert(run.player, []).push(entry)
   :changed
 }
@@ -451,6 +471,7 @@ fn enter_on_open_boards(
 }
 
 fn Contest.close(edit self, name: Text) -> Effect {
+  claim @reflects_all_of(old self)
   claim every key, _ in @boards { (old @boards).has(key) }
   claim every key, was in old @boards {
     @boards.get(key) is some(now)
@@ -468,6 +489,7 @@ fn Contest.close(edit self, name: Text) -> Effect {
 }
 
 fn Contest.judge(edit self, run: Text, verdict: Verdict) -> Effect {
+  claim @reflects_all_of(old self)
   claim have_same_facts(@boards, old @boards)
   claim every name: Text, shown: Standings {
     if (old self).has_standings(name, shown)
@@ -540,6 +562,7 @@ proof fn Contest.standings_survive_verdict(self, earlier: Contest, run: Text, ve
 }
 
 fn Contest.make_ruling(edit self, id: Text, target: Target) -> Effect {
+  claim @reflects_all_of(old self)
   claim if succeeds and result == :changed {
     @follows_ruling(old self, target)
   } else {
@@ -552,14 +575,12 @@ fn Contest.make_ruling(edit self, id: Text, target: Target) -> Effect {
   }
 
   if target is :run(run) and not @runs.has(run) { fail Refusal.unknown_run(run) }
-  names = @seal_final_boards(target)
-  @rulings.add(id, target)
-  review(edit @boards, names, target, @runs, @verdicts, @rulings)
-  proof @standings_survive_ruling(old self, target)
+  @change_ruling(:make, id, target)
   :changed
 }
 
 fn Contest.lift(edit self, id: Text) -> Effect {
+  claim @reflects_all_of(old self)
   claim if succeeds and result == :changed {
     @rulings.targets.get(id) is some(target) and @follows_ruling(old self, target)
   } else {
@@ -568,19 +589,46 @@ fn Contest.lift(edit self, id: Text) -> Effect {
 
   target = @rulings.targets.get(id) else fail Refusal.unknown_ruling(id)
   if not @rulings.can_lift(id) { return :repeat }
-  names = @seal_final_boards(target)
-  @rulings.lift(id)
-  review(edit @boards, names, target, @runs, @verdicts, @rulings)
-  proof @standings_survive_ruling(old self, @rulings.targets[id])
+  @change_ruling(:lift, id, target)
   :changed
 }
 
-// This has to come before the rulings change, while the boards still show their winners. It returns
-// the boards where the target's player has a run.
+type RulingAction = make | lift
+
+// The order matters. Final boards are sealed while they still show their winners, and the boards
+// can only catch up once the rulings have changed.
+fn Contest.change_ruling(edit self, action: RulingAction, id: Text, target: Target) {
+  proved require match action {
+    :make => @is_ready_for(:exclude(id, target))
+    :lift => @is_ready_for(:lift(id)) and @rulings.targets.get(id) == target
+  }
+
+  claim identical(self, Contest { ..old self, boards: @boards, rulings: @rulings })
+  claim @follows_ruling(old self, target)
+
+  names = @seal_final_boards(target)
+  match action {
+    :make => @rulings.add(id, target)
+    :lift => @rulings.lift(id)
+  }
+
+  prove @rulings.differ_only_on(target, old @rulings)
+  prove every name, each in @boards {
+    each.is_in_step_but_for(target, @verdicts, @rulings)
+      and (names.has(name) or each.is_in_step(@verdicts, @rulings))
+  } by {
+    each.falls_behind_only_on(target, @verdicts, old @rulings, @rulings)
+  }
+
+  review(edit @boards, names, target, @runs, @verdicts, @rulings)
+  proof @standings_survive_ruling(old self, target)
+}
+
+// Returns the boards where the target's player has a run, having sealed those that are final.
 fn Contest.seal_final_boards(edit self, target: Target) -> List<Text> {
   claim every name: Text { result.has(name) == (old self).has_player_of(target, name) }
   claim identical(self, Contest { ..old self, boards: @boards })
-  claim (old self).is_sealed_as(@boards, target)
+  claim @is_sealed_from(old self, target)
 
   names = @boards_with_player_of(target)
   for at, name in names {
@@ -603,13 +651,13 @@ fn Contest.seal_final_boards(edit self, target: Target) -> List<Text> {
   names
 }
 
-// `sealed` are this contest's boards, once those where the target's player has a run have been
-// sealed if they're final.
-spec fn Contest.is_sealed_as(self, sealed: Map<Text, Board>, target: Target) -> Bool {
-  (every name, _ in sealed { @boards.has(name) }) and every name, was in @boards {
-    sealed.get(name) is some(now)
-      and if @has_player_of(target, name) {
-        now.is_sealed_from(was, @verdicts, @rulings)
+// The boards are the `earlier` ones, sealed where they were final and the target's player has a
+// run.
+spec fn Contest.is_sealed_from(self, earlier: Contest, target: Target) -> Bool {
+  (every name, _ in @boards { earlier.boards.has(name) }) and every name, was in earlier.boards {
+    @boards.get(name) is some(now)
+      and if earlier.has_player_of(target, name) {
+        now.is_sealed_from(was, earlier.verdicts, earlier.rulings)
       } else {
         now.facts() == was.facts()
       }
@@ -618,7 +666,7 @@ spec fn Contest.is_sealed_as(self, sealed: Map<Text, Board>, target: Target) -> 
 
 // A change to the rulings against a target leaves final boards alone, and those without its player.
 spec fn Contest.follows_ruling(self, earlier: Contest, target: Target) -> Bool {
-  earlier.is_sealed_as(@boards, target) and every name: Text, shown: Standings {
+  @is_sealed_from(earlier, target) and every name: Text, shown: Standings {
     if earlier.has_standings(name, shown)
         and (shown.stage == :final or not earlier.has_player_of(target, name)) {
       @has_standings(name, shown)
@@ -627,11 +675,8 @@ spec fn Contest.follows_ruling(self, earlier: Contest, target: Target) -> Bool {
 }
 
 proof fn Contest.standings_survive_ruling(self, earlier: Contest, target: Target) {
-  require earlier.is_sealed_as(@boards, target), identical(@verdicts, earlier.verdicts)
-  require every other: Target {
-    other == target or @rulings.against(other) == earlier.rulings.against(other)
-  }
-
+  require @is_sealed_from(earlier, target), identical(@verdicts, earlier.verdicts)
+  require @rulings.differ_only_on(target, earlier.rulings)
   claim @follows_ruling(earlier, target)
 
   prove every name: Text, shown: Standings {

@@ -72,6 +72,10 @@ pub spec fn Rulings.excludes(self, run: Run) -> Bool {
   not @against(:player(run.player)).is_empty() or not @against(:run(run.id)).is_empty()
 }
 
+pub spec fn Rulings.differ_only_on(self, target: Target, earlier: Rulings) -> Bool {
+  every other: Target { other == target or @against(other) == earlier.against(other) }
+}
+
 // A run is excluded just while some ruling that's in force names it or its player.
 pub proof fn Rulings.only_those_in_force_exclude(self, run: Run) {
   claim @excludes(run) == any id, target in @targets { @is_in_force(id) and target.covers(run) }
@@ -121,9 +125,7 @@ pub fn Rulings.add(edit self, id: Text, target: Target) {
   }
 
   claim @against(target) == (old self).against(target) + [id]
-  claim every other: Target {
-    other == target or @against(other) == (old self).against(other)
-  }
+  claim @differ_only_on(target, old self)
 
   @targets[id] = target
   @dockets.get_or_insert(target, Docket {}).add(id)
@@ -135,6 +137,8 @@ pub fn Rulings.lift(edit self, id: Text) {
   claim every target: Target {
     @against(target) == (old self).against(target).filter(other => other != id)
   }
+
+  claim @differ_only_on(@targets[id], old self)
 
   @dockets[@targets[id]].lift(id)
 }

@@ -126,21 +126,32 @@ pub proof fn Board.falls_behind_only_on(
 }
 
 // Catches up with a ban on the player, or with its lift.
-pub fn Board.review_player(edit self, player: Text, verdicts: Verdicts, rulings: Rulings) {
-  proved require @is_in_step_but_for(Target.player(player), verdicts, rulings)
-  claim @is_in_step(verdicts, rulings) and @facts() == (old self).facts()
+pub fn Board.review_player(edit self, player: Text, is_banned: Bool) {
+  claim @facts() == (old self).facts()
+  claim every verdicts: Verdicts, rulings: Rulings {
+    if (old self).is_in_step_but_for(Target.player(player), verdicts, rulings)
+        and is_banned == rulings.is_banned(player) {
+      @is_in_step(verdicts, rulings)
+    }
+  }
 
-  @contenders.set_banned(player, rulings.is_banned(player))
+  @contenders.set_banned(player, is_banned)
 }
 
 // Catches up with a verdict on the entry's run, a strike of it or a lift. It needn't be on this
 // board.
-pub fn Board.review_run(edit self, entry: Entry, verdicts: Verdicts, rulings: Rulings) {
-  proved require @is_in_step_but_for(Target.run(entry.run.id), verdicts, rulings)
+pub fn Board.review_run(edit self, entry: Entry, is_false_or_struck: Bool) {
   proved require every other in @entries() { other == entry or other.run.id != entry.run.id }
-  claim @is_in_step(verdicts, rulings) and @facts() == (old self).facts()
+  claim @facts() == (old self).facts()
+  claim every verdicts: Verdicts, rulings: Rulings {
+    id = entry.run.id
+    if (old self).is_in_step_but_for(Target.run(id), verdicts, rulings)
+        and is_false_or_struck == (verdicts.refuted.has(id) or rulings.is_struck(id)) {
+      @is_in_step(verdicts, rulings)
+    }
+  }
 
-  if verdicts.refuted.has(entry.run.id) or rulings.is_struck(entry.run.id) {
+  if is_false_or_struck {
     if not @contenders.runs.has(entry) { return }
     @contenders.remove(entry)
     @set_aside.add(entry)

@@ -22,7 +22,7 @@ fn Trial.new(prizes: Prizes, runs: [(Str, Int)]) -> Trial {
 fn Trial.judge(edit self, number: Int, verdict: Verdict) {
   entry = @entries[number]
   @verdicts.record(entry.run.id, verdict)
-  @board.review_run(entry, @verdicts, Rulings.new())
+  @board.review_run(entry, verdict is :invalid)
 }
 
 fn Trial.standings(self) -> Standings { @board.standings(@verdicts, Rulings.new()) }

@@ -94,7 +94,7 @@ pub fn Rulings.can_lift(self, id: Text) -> Bool {
   @dockets.get(target) is some(docket) and docket.in_force.has(id)
 }
 
-fn Rulings.has_any_against(self, target: Target) -> Bool {
+pub fn Rulings.has_any_against(self, target: Target) -> Bool {
   claim result == not @against(target).is_empty()
 
   @dockets.get(target) is some(docket) and not docket.in_force.is_empty()

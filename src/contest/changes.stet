@@ -305,6 +305,7 @@ fn review(
   claim have_same_facts(boards, old boards)
   claim every _, now in boards { now.is_in_step(verdicts, rulings) }
 
+  is_ruled_out = rulings.has_any_against(target)
   for at, name in names {
     invariant have_same_facts(boards, old boards)
     invariant every key, now in boards {
@@ -313,8 +314,11 @@ fn review(
     }
 
     match target {
-      :player(player) => boards[name].review_player(player, verdicts, rulings)
-      :run(id) => boards[name].review_run(runs[id].entry, verdicts, rulings)
+      :player(player) => boards[name].review_player(player, is_ruled_out)
+      :run(id) => boards[name].review_run(runs[id].entry, is_ruled_out or verdicts.refuted.has(id))
     }
+
+    prove boards[name].is_in_step(verdicts, rulings)
+    prove boards[name].is_in_step_but_for(target, verdicts, rulings)
   }
 }

@@ -22,7 +22,8 @@ data Ticket { ready_at: MonotonicTime, crashes: Int = 0 }
 pub type Schedule {
   pub readonly helpers: HelperCount,
   pub readonly running: Map<Text, Frozen<Run>> = Map(),
-  // The running checks that have been told to stop. Each keeps its helper until it has ended.
+  // The running checks that have been told to stop. Each keeps its helper until it has ended. The
+  // worker passes these on to the helpers, as its `StopRequests`.
   pub readonly stopping: Set<Text> = Set(),
   tickets: Map<Text, Ticket> = Map(),
 }
@@ -114,8 +115,8 @@ pub fn Schedule.is_stuck(self, need: Need) -> Bool {
   @tickets.get(need.run.id) is some(ticket) and ticket.crashes >= crashes_until_stuck
 }
 
-// Frees the helper. The run keeps its turn and its count of crashes, in case it's needed again.
-pub fn Schedule.release(edit self, run: Str) {
+// The run keeps its turn and its count of crashes, since it has no verdict and may be needed again.
+pub fn Schedule.free_helper(edit self, run: Str) {
   claim every id: Text { @running.has(id) == ((old @running).has(id) and id != run) }
   claim identical(@tickets, old @tickets)
 
@@ -123,10 +124,11 @@ pub fn Schedule.release(edit self, run: Str) {
   @stopping.swap_remove(run)
 }
 
-pub fn Schedule.finish(edit self, run: Str) {
+// This is for a run that has its verdict, and so is never checked again.
+pub fn Schedule.free_helper_and_forget(edit self, run: Str) {
   claim every id: Text { @running.has(id) == ((old @running).has(id) and id != run) }
 
-  @release(run)
+  @free_helper(run)
   @tickets.swap_remove(run)
 }
 
@@ -142,7 +144,7 @@ pub fn Schedule.retry_later(edit self, run: Str, now: MonotonicTime) -> Bool {
 
   claim every id: Text { @running.has(id) == ((old @running).has(id) and id != run) }
 
-  @release(run)
+  @free_helper(run)
   edit ticket = @tickets[run]
   ticket.crashes += 1
   ticket.ready_at = now + backoff.delay_after(ticket.crashes, first_pause, longest_pause)

@@ -14,7 +14,7 @@ test "each helper gets one run, and a run on two boards gets one helper" {
   now = Clock.monotonic()
   expect schedule.start_all([need("a"), need("a"), need("b"), need("c")], now) == "a b"
 
-  schedule.finish("a")
+  schedule.free_helper_and_forget("a")
   expect schedule.start_all([need("b"), need("c")], now) == "c"
 }
 
@@ -23,11 +23,11 @@ test "a closed board goes first, and then the run that has waited longest" {
   now = Clock.monotonic()
   expect schedule.start_all([need("a"), need("older")], now) == "a"
 
-  schedule.finish("a")
+  schedule.free_helper_and_forget("a")
   expect schedule.start_all([need("newer"), need("older"), need("closed", true)], now + 1s)
     == "closed"
 
-  schedule.finish("closed")
+  schedule.free_helper_and_forget("closed")
   expect schedule.start_all([need("newer"), need("older")], now + 2s) == "older"
 }
 
@@ -75,7 +75,7 @@ test "a helper that's about to be free counts, so no other check is stopped for 
   expect schedule.make_room([need("c")], rulings, now) == []
   expect schedule.start_all([need("c")], now) == ""
 
-  schedule.release("a")
+  schedule.free_helper("a")
   expect schedule.start_all([need("c"), need("d"), need("e")], now) == "c"
   expect schedule.make_room([need("c"), need("d"), need("e")], rulings, now) == ["b"]
 }

@@ -1,5 +1,6 @@
 // The running worker. One task reads the input, one for each helper runs the checker, and they all
-// send their news to the coordinator, which alone has the state.
+// send their news to the coordinator, which alone has the contest and the schedule. It directs the
+// helpers through two things that it shares with them: the queue of jobs, and the requests to stop.
 import io
 import queue
 import streams
@@ -21,8 +22,9 @@ shared port Jobs = queue.Queue<Frozen<Run>> { handle }
 
 shared port Stops = StopRequests { add, remove, has }
 
-// The runs whose checks the coordinator wants stopped. A request stays until the check has ended,
-// since its helper may not have begun yet.
+// The helpers can't see the schedule, so this is their copy of `Schedule.stopping`. A run enters
+// both in `stop_checks`, and leaves both in `end_check`. A request stays that long because its
+// helper may not have begun yet, and no longer because the run may be checked again.
 type StopRequests { runs: Set<Text> = Set() }
 
 const stop_requested = tasks.Notify.new()
@@ -49,7 +51,9 @@ pub fn run(state_folder: Path, checker: Checker, helpers: HelperCount) -> Set<Te
   claim never uses Stdout except [Coordinator.publish]
   claim never uses programs except [run_checks]
   claim never uses jobs except [Coordinator.hand_out, run_checks]
-  claim never uses Stops.add except [Coordinator.stop_check]
+  claim never uses Stops.add except [Coordinator.request_stop]
+  claim never uses Stops.remove except [Coordinator.end_check]
+  claim never uses Schedule.make_room except [Coordinator.stop_checks]
   claim if succeeds {
     any Coordinator.run returned stuck { identical(stuck, result) }
   }
@@ -85,7 +89,7 @@ type Coordinator { journal: Journal, desk: Desk, schedule: Schedule, has_input_e
 
 fn Coordinator.run(edit self) -> Set<Text> {
   // The schedule is offered every run that needs a check.
-  claim before Coordinator.start_checks_and_wait(_, offered) {
+  claim before Coordinator.direct_helpers_and_wait(_, offered) {
     last Desk.needs returned listed and offered == listed
   }
 
@@ -95,7 +99,7 @@ fn Coordinator.run(edit self) -> Set<Text> {
     Coordinator.publish never failed and Coordinator.receive never failed
   }
 
-  claim before Coordinator.start_checks_and_wait(_, _) {
+  claim before Coordinator.direct_helpers_and_wait(_, _) {
     Coordinator.publish never failed and Coordinator.receive never failed
   }
 
@@ -123,7 +127,7 @@ fn Coordinator.run(edit self) -> Set<Text> {
       return Set.of(needs.map(need => need.run.id))
     }
 
-    for news in take @start_checks_and_wait(needs) { @receive(news) }
+    for news in take @direct_helpers_and_wait(needs) { @receive(news) }
   }
 }
 
@@ -149,8 +153,9 @@ fn Coordinator.publish(edit self) {
   if not text.is_empty() { io.write_stdout(text) }
 }
 
-// Returns no news if it's time to try a run again.
-fn Coordinator.start_checks_and_wait(edit self, needs: [Need]) -> List<News> {
+// Starts the checks that it can, stops those that are in the way, and waits for news. Returns no
+// news if it's time to try a run again.
+fn Coordinator.direct_helpers_and_wait(edit self, needs: [Need]) -> List<News> {
   // The worker never waits with standings that it has yet to publish.
   proved require @desk.is_up_to_date()
   proved require every need in needs { @desk.contest.is_worth_checking(need.run.value) }
@@ -162,7 +167,7 @@ fn Coordinator.start_checks_and_wait(edit self, needs: [Need]) -> List<News> {
 
   now = Clock.monotonic()
   while @schedule.start_next(needs, now) is some(next) { @hand_out(next) }
-  for run in @schedule.make_room(needs, @desk.contest.rulings, now) { @stop_check(run) }
+  @stop_checks(needs, now)
 
   pause = @schedule.time_until_retry(needs, now)
   match take tasks.limit_waits(pause, () => queue.pop_many(inbox, inbox_size)) {
@@ -179,7 +184,15 @@ fn Coordinator.hand_out(self, next: Frozen<Run>) {
   if not queue.try_put(jobs, next) { panic("the queue has room for each helper's run") }
 }
 
-fn Coordinator.stop_check(self, id: Text) {
+// Stops the checks of excluded runs, if other runs need their helpers.
+fn Coordinator.stop_checks(edit self, needs: [Need], now: MonotonicTime) {
+  // The helpers are told of each check that the schedule begins to count as stopping.
+  claim every id in @schedule.stopping { (old @schedule).stopping.has(id) or Stops.add(id) called }
+
+  for run in @schedule.make_room(needs, @desk.contest.rulings, now) { @request_stop(run) }
+}
+
+fn Coordinator.request_stop(self, id: Text) {
   // Only a run that's excluded at this moment has its check stopped.
   proved require @schedule.running.get(id) is some(run)
     and @desk.contest.rulings.excludes(run.value)
@@ -239,21 +252,26 @@ fn Coordinator.receive(edit self, take news: News) {
     :lines(lines) => for line in lines { @desk.receive_line(line) }
     :end_of_input => @has_input_ended = true
     :input_failed(e) => fail e
-    :checked(finding) => {
-      Stops.remove(finding.run)
-      match finding.outcome {
-        :judged(verdict) => {
-          @desk.receive_verdict(finding.run, verdict)
-          @schedule.finish(finding.run)
-        }
-        :crashed(reason) => {
-          Log.line("scores: no verdict on run {finding.run}: {system.unquoted_line(reason)}")
-          is_newly_stuck = @schedule.retry_later(finding.run, Clock.monotonic())
-          if is_newly_stuck { @desk.announce_stuck(finding.run, finding.player) }
-        }
-        :stopped => @schedule.release(finding.run)
-      }
+    :checked(finding) => @end_check(finding)
+  }
+}
+
+fn Coordinator.end_check(edit self, finding: Finding) {
+  // However the check ended, neither the schedule nor the helpers still have it as one to stop.
+  claim not @schedule.stopping.has(finding.run) and Stops.remove(finding.run) called
+
+  Stops.remove(finding.run)
+  match finding.outcome {
+    :judged(verdict) => {
+      @desk.receive_verdict(finding.run, verdict)
+      @schedule.free_helper_and_forget(finding.run)
     }
+    :crashed(reason) => {
+      Log.line("scores: no verdict on run {finding.run}: {system.unquoted_line(reason)}")
+      is_newly_stuck = @schedule.retry_later(finding.run, Clock.monotonic())
+      if is_newly_stuck { @desk.announce_stuck(finding.run, finding.player) }
+    }
+    :stopped => @schedule.free_helper(finding.run)
   }
 }
 

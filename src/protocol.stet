@@ -73,18 +73,32 @@ pub fn read_command(line: [u8]) -> Command {
   // Only a checker gives verdicts, and never the sender of the scores.
   claim if succeeds { result is not :change(:judge(_, _)) }
 
-  // `decode` reads half a surrogate pair as U+FFFD, which would make two ids alike, or alter a
-  // replay. The strict reader refuses that, but has no claims when it skips unknown fields.
-  if json.has_lone_surrogate(line) {
-    _ = json.decode_strict<Request>(line, ignores_unknown_names: true) catch e {
-      if "{e.reason}" != "has half of a surrogate pair" { fail e }
+  refuse_half_surrogate_pairs(line)
+  json.decode<Request>(line).into_command()
+}
 
-      // The reader can't say which field it's in.
-      fail json.Error { path: "", reason: "the line has half of a surrogate pair" }
-    }
+// How the strict reader words this fault. Its error has no other way to tell it from the rest.
+const half_pair_reason = "has half of a surrogate pair"
+
+// `json.decode` reads half a surrogate pair as U+FFFD, which would make two ids alike, or alter a
+// replay. One in an unknown field does no harm, and it takes the strict reader to tell which it is.
+// That reader isn't used for every line, since it has no claims when it skips unknown fields.
+fn refuse_half_surrogate_pairs(line: [u8]) {
+  claim if fails { json.has_lone_surrogate(line) }
+
+  if not json.has_lone_surrogate(line) { return }
+  _ = json.decode_strict<Request>(line, ignores_unknown_names: true) catch e {
+    if "{e.reason}" != half_pair_reason { fail e }
+
+    // The reader can't say which field it's in.
+    fail json.Error { path: "", reason: "the line has half of a surrogate pair" }
   }
+}
 
-  change: Change = match json.decode<Request>(line) {
+fn Request.into_command(take self) -> Command {
+  claim (old self).asks_for(result)
+
+  change: Change = match take self {
     :ask(request) => return :ask(request.player)
     :open(request) => :open(request.board, request.prizes)
     :raise(request) => :raise(request.board, request.prizes)
@@ -96,7 +110,7 @@ pub fn read_command(line: [u8]) -> Command {
         replay: request.replay,
       }
 
-      :submit(Submission { run, boards: request.boards.map(name => name) })
+      :submit(Submission { run, boards: request.boards })
     }
     :close(request) => :close(request.board)
     :ban(request) => :exclude(request.ruling, :player(request.player))

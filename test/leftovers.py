@@ -1,34 +1,22 @@
 #!/usr/bin/env python3
 """Tries checkers whose own processes outlast them, which the simulated machine can't have."""
 import itertools
-import json
-import os
-import subprocess
 import tempfile
 import time
 from concurrent.futures import ThreadPoolExecutor
+
+import harness
+from harness import close, open_board, submit, write_checker, write_feed
 
 
 def work(script, replays):
     """Runs a worker on a closed board with a prize for each replay. Returns its winners and log."""
     folder = tempfile.mkdtemp(dir=".")
-    with open(f"{folder}/checker", "w") as checker:
-        checker.write(f"#!/bin/bash\nread -r run\n{script}\n")
-
-    requests = [{"type": "open", "board": "daily", "prizes": len(replays)}]
-    for number, replay in enumerate(replays):
-        run = {"run": f"r{number}", "player": f"p{number}", "score": 1, "replay": replay}
-        requests.append({"type": "submit", "boards": ["daily"]} | run)
-    requests.append({"type": "close", "board": "daily"})
-
-    os.chmod(f"{folder}/checker", 0o755)
-    command = [os.environ["PROGRAM"], "--state", "state", "--checker", "./checker"]
-    feed = "".join(json.dumps(request) + "\n" for request in requests)
-    worker = subprocess.run(command, cwd=folder, input=feed, capture_output=True, text=True)
-    assert worker.returncode == 0, (script, worker.stderr[-500:])
-    last = json.loads(worker.stdout.splitlines()[-1])
-    assert last["stage"] == "final"
-    return [place["run"] for place in last["places"]], worker.stderr
+    checker = write_checker(script, f"{folder}/checker", shell="bash")
+    runs = [submit(f"r{n}", f"p{n}", 1, ["daily"], replay) for n, replay in enumerate(replays)]
+    feed = write_feed([open_board("daily", len(runs)), *runs, close("daily")], f"{folder}/feed")
+    output, log = harness.run(checker, feed, cwd=folder)
+    return harness.winners(output)["daily"], log
 
 
 # If each of these checks waited for the whole 2 s, they'd take 200 s.

@@ -5,65 +5,52 @@ The bot's checks never end, and Lan's waits until every line has its reply. So u
 stay provisional, and each ruling has to work out again whether they're final.
 """
 import itertools
-import json
 import os
 import random
-import subprocess
 import tempfile
 
+from harness import (
+    ban, close, is_standings, lift, open_board, start, strike, submit, winners, write_checker,
+    write_feed,
+)
+
 boards = ["daily", "regional", "weekly"]
-with open("checker", "w") as checker:
-    checker.write("""#!/bin/sh
-read -r run
+checker = write_checker("""
 case "$run" in *Lan*) ;; *) exec sleep 600 ;; esac
 until [ -e answered ]; do sleep 0.05; done
-echo valid
-""")
-os.chmod("checker", 0o755)
-
-
-def line(**fields):
-    return json.dumps(fields) + "\n"
+echo valid""")
 
 
 def entries(size, accounts):
     """Opens the boards, and submits the bot's runs and then Lan's."""
     runs = [(f"r{n}", f"bot{n % accounts}", 999) for n in range(size)] + [("lan", "Lan", 8)]
-    return [line(type="open", board=board, prizes=3) for board in boards] + [
-        line(type="submit", run=run, player=player, score=score, boards=boards, replay="")
-        for run, player, score in runs
+    return [open_board(board, 3) for board in boards] + [
+        submit(run, player, score, boards) for run, player, score in runs
     ]
 
 
 def strikes(numbers, prefix="c"):
-    return [line(type="strike", ruling=f"{prefix}{n}", run=f"r{n}") for n in numbers]
+    return [strike(f"{prefix}{n}", f"r{n}") for n in numbers]
 
 
 def bans(numbers, accounts, prefix="c"):
-    return [line(type="ban", ruling=f"{prefix}{n}", player=f"bot{n % accounts}") for n in numbers]
+    return [ban(f"{prefix}{n}", f"bot{n % accounts}") for n in numbers]
 
 
 def lifts(numbers, prefix="c"):
-    return [line(type="lift", ruling=f"{prefix}{n}") for n in numbers]
+    return [lift(f"{prefix}{n}") for n in numbers]
 
 
-closes = [line(type="close", board=board) for board in boards]
+closes = [close(board) for board in boards]
 
 
 def work(folder, lines):
     """Runs a worker, which has to accept each line and let Lan win. Returns its seconds of CPU."""
-    with open(f"{folder}/feed", "w") as feed:
-        feed.writelines(lines)
-    with open(f"{folder}/feed") as feed:
-        command = [os.environ["PROGRAM"], "--state", "state", "--checker", os.path.abspath("checker")]
-        worker = subprocess.Popen(command, cwd=folder, stdin=feed, stdout=subprocess.PIPE)
-
-    accepted, last_standings = 0, {}
+    worker = start(checker, write_feed(lines, f"{folder}/feed"), cwd=folder)
+    accepted, standings = 0, []
     for reply in worker.stdout:
-        if reply.startswith(b'{"type":"standings"'):
-            standings = json.loads(reply)
-            winners = [place["run"] for place in standings["places"]]
-            last_standings[standings["board"]] = (standings["stage"], winners)
+        if is_standings(reply):
+            standings.append(reply)
         else:
             accepted += 1
             assert reply == b'{"type":"accepted","line":%d}\n' % accepted, reply
@@ -72,7 +59,7 @@ def work(folder, lines):
 
     _, status, usage = os.wait4(worker.pid, 0)
     assert status == 0 and accepted == len(lines)
-    assert last_standings == {board: ("final", ["lan"]) for board in boards}, last_standings
+    assert winners(standings) == {board: ["lan"] for board in boards}
     return usage.ru_utime + usage.ru_stime
 
 

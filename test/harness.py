@@ -2,6 +2,11 @@
 import json
 import os
 import subprocess
+import time
+
+project = os.path.dirname(os.path.dirname(os.path.abspath(__file__)))
+example_feed = f"{project}/example/feed.jsonl"
+example_checker = f"{project}/example/replay.py"
 
 
 def line(**fields):
@@ -54,15 +59,15 @@ def write_checker(script, path="checker", shell="sh"):
     return os.path.abspath(path)
 
 
-def start(checker, feed=None, helpers=2, **options):
+def start(checker, feed=None, helpers=2, stdout=subprocess.PIPE, **options):
     """Starts a worker on the file at `feed`, or else on a pipe. The options go to Popen."""
     command = [os.environ["PROGRAM"], "--state", "state", "--checker", checker]
     command += ["--helpers", str(helpers)]
     if feed is None:
-        return subprocess.Popen(command, stdin=subprocess.PIPE, stdout=subprocess.PIPE, **options)
+        return subprocess.Popen(command, stdin=subprocess.PIPE, stdout=stdout, **options)
 
     source = os.open(feed, os.O_RDONLY)
-    worker = subprocess.Popen(command, stdin=source, stdout=subprocess.PIPE, **options)
+    worker = subprocess.Popen(command, stdin=source, stdout=stdout, **options)
     os.close(source)
     return worker
 
@@ -90,3 +95,29 @@ def winners(output):
     boards = last_standings(output)
     assert all(standings["stage"] == "final" for standings in boards.values()), boards
     return {name: [place["run"] for place in each["places"]] for name, each in boards.items()}
+
+
+def expect_example_winners(output):
+    assert sorted(line.decode() for line in output if b'"final"' in line) == [
+        '{"type":"standings","board":"Huế","stage":"final","places":['
+        '{"player":"Lan","score":24,"run":"r1","verified":true},'
+        '{"player":"Đức","score":24,"run":"r2","verified":true}]}',
+        '{"type":"standings","board":"daily","stage":"final","places":['
+        '{"player":"Lan","score":24,"run":"r1","verified":true}]}',
+    ], output
+
+
+def wait_until(is_true):
+    deadline = time.monotonic() + 30
+    while not is_true():
+        assert time.monotonic() < deadline, "this never came true"
+        time.sleep(0.1)
+
+
+def read_file(path):
+    """Returns "" if there's no such file, or if it's in /proc and its process has gone."""
+    try:
+        with open(path) as file:
+            return file.read()
+    except (FileNotFoundError, ProcessLookupError):
+        return ""

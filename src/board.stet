@@ -47,7 +47,12 @@ pub fn Board.new(prizes: Prizes) -> Board {
   Board { prizes }
 }
 
-pub fn Board.has_had(self, prizes: Int) -> Bool { prizes == @prizes or @earlier_prizes.has(prizes) }
+pub fn Board.has_had(self, prizes: Int) -> Bool {
+  // Other claims call this, so a slip here would otherwise change them too.
+  claim result == (@facts().earlier_prizes + [@prizes]).has(prizes)
+
+  prizes == @prizes or @earlier_prizes.has(prizes)
+}
 
 pub spec fn Board.entries(self) -> [Entry] { @entered }
 

@@ -40,7 +40,8 @@ spec fn Contest.has_player_of(self, target: Target, name: Text) -> Bool {
 }
 
 // Returns the boards where the target's player has a run, in order of opening. So for a strike, the
-// struck run needn't be on each of them.
+// struck run needn't be on each of them. Leaving those out would change the order in which a
+// report prints its boards.
 fn Contest.boards_with_player_of(self, target: Target) -> List<Text> {
   claim every name: Text { result.has(name) == @has_player_of(target, name) }
 
